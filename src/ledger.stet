@@ -1,0 +1,92 @@
+// The state of every payment, and of the day's cap. It changes only by events, which are also what
+// the journal keeps, so a restart gets the same ledger back.
+import bytes { Bytes }
+import time { Date }
+import ./payment { Instruction, Money, Payment }
+
+pub type Cap = Money where it >= 0, "can't be negative"
+
+pub type Event = day_opened(Date) | daily_cap_set(Cap) | released(Payment) | held(Payment)
+
+pub Event is Bytes
+
+// Releases are numbered from 1, in the order that they were made.
+pub data Release { number: Int, day: Date, payment: Payment }
+
+pub type Ledger {
+  pub readonly day: Date = Date { year: 1970, month: 1, day: 1 },
+  pub readonly daily_cap: Cap = 0,
+  pub readonly spent: Cap = 0,
+  // These two are keyed by the payment's id.
+  pub readonly held: Map<Text, Payment> = Map(),
+  pub readonly released: Map<Text, Release> = Map(),
+}
+  // The running total is the sum of the day's releases.
+  claim @spent.units == @released.values().sum(release => cents_on(@day, release))
+  claim every _, release in @released { release.day <= @day }
+  // No payment is both held and released.
+  claim every id, _ in @held { not @released.has(id) }
+  claim every id, payment in @held { payment.instruction.id == id }
+
+spec fn cents_on(day: Date, release: Release) -> Int {
+  if release.day == day { release.payment.instruction.amount.units } else { 0 }
+}
+
+pub fn Ledger.new() -> Ledger { Ledger {} }
+
+pub fn Ledger.cap(self) -> Cap { @daily_cap }
+
+// A cap may be lowered to less than has been spent, which leaves no room.
+pub fn Ledger.room(self) -> Money {
+  if @spent < @cap() { @cap() - @spent } else { 0 }
+}
+
+// Returns the instruction that has this id, whether it's held or released.
+pub fn Ledger.find(self, id: Str) -> read Instruction? {
+  @held.get(id)?.instruction else @released.get(id)?.payment.instruction
+}
+
+// Returns false, and changes nothing, if the event would break a rule.
+pub fn Ledger.apply(edit self, event: Event) -> Bool {
+  // After a release, the sum of the day's releases is within the cap.
+  claim if @released.size != (old @released).size {
+    @released.values().sum(release => cents_on(@day, release)) <= (old self).cap().units
+  }
+
+  // A release is final, and there's never a second one of the same id.
+  claim every id, release in old @released { @released.get(id) == release }
+  claim if result and event is :released(payment) {
+    not (old @released).has(payment.id()) and @released.has(payment.id())
+  }
+
+  // A hold lasts until the payment is released.
+  claim every id, payment in old @held {
+    @held.get(id) == payment or @released.get(id)?.payment == payment
+  }
+
+  // A day that has ended never gets its room back.
+  claim @day >= old @day
+  claim result or identical(self, old self)
+
+  match event {
+    :day_opened(day) => {
+      if day <= @day { return false }
+      @day = day
+      @spent = 0
+    }
+    :daily_cap_set(cap) => @daily_cap = cap
+    :released(payment) => {
+      if payment.amount() > @room() or @released.has(payment.id()) { return false }
+      if @held.get(payment.id()) is some(waiting) and waiting != payment { return false }
+      _ = @held.swap_remove(payment.id())
+      @released[payment.id()] = Release { number: @released.size + 1, day: @day, payment }
+      @spent += payment.amount()
+    }
+    :held(payment) => {
+      if payment.amount() <= @room() or @find(payment.id()) is not none { return false }
+      @held[payment.id()] = payment
+    }
+  }
+
+  true
+}

@@ -1,0 +1,39 @@
+import ./helpers { march, payment_of }
+
+fn after(events: [Event]) -> Ledger {
+  var ledger = Ledger.new()
+  expect ledger.apply(:day_opened(march(1))) and ledger.apply(:daily_cap_set(100))
+  for event in events { expect ledger.apply(event) }
+  ledger
+}
+
+test "releases may use up the cap, and not a cent more" {
+  var ledger = after([:released(payment_of("a", 60))])
+  expect not ledger.apply(:released(payment_of("b", 40.01)))
+  expect ledger.apply(:released(payment_of("b", 40))) and ledger.room() == 0
+}
+
+test "a payment isn't released again, even on another day" {
+  var ledger = after([:released(payment_of("a", 1)), :day_opened(march(2))])
+  expect not ledger.apply(:released(payment_of("a", 1)))
+  expect not ledger.apply(:held(payment_of("a", 500)))
+}
+
+test "only a payment that doesn't fit is held, and it's released as it was held" {
+  var ledger = after([:held(payment_of("a", 100.01))])
+  expect not ledger.apply(:held(payment_of("b", 100)))
+  expect not ledger.apply(:released(payment_of("a", 5)))
+  expect ledger.apply(:daily_cap_set(200)) and ledger.apply(:released(payment_of("a", 100.01)))
+  expect ledger.held.is_empty()
+}
+
+test "a lower cap leaves earlier releases alone" {
+  ledger = after([:released(payment_of("a", 60)), :daily_cap_set(50)])
+  expect ledger.room() == 0 and ledger.spent == 60 and ledger.released.has("a")
+}
+
+test "a new day has the whole cap, and no day is opened twice" {
+  var ledger = after([:released(payment_of("a", 60)), :day_opened(march(2))])
+  expect ledger.room() == 100
+  expect not ledger.apply(:day_opened(march(each(1, 2))))
+}
