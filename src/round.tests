@@ -1,0 +1,39 @@
+import ./helpers { march, payment_of }
+
+fn outcome(payments: [Payment], room: Money) -> Text {
+  plan(payments, room)
+    .map(turn => "{turn.payment.id()}:{if turn.is_released { "sent" } else { "held" }}")
+    .join(" ")
+}
+
+test "a payment that doesn't fit doesn't block those behind it" {
+  payments = [
+    payment_of("a", 60, arrival: 1),
+    payment_of("b", 40.01, arrival: 2),
+    payment_of("c", 40, arrival: 3),
+  ]
+  expect outcome(payments, 100) == "a:sent b:held c:sent"
+  expect outcome(payments, 0) == "a:held b:held c:held"
+  expect outcome([], 100) == ""
+}
+
+test "priority comes first, and then arrival" {
+  payments = [
+    payment_of("last", 1, priority: 10, arrival: 1),
+    payment_of("second", 1, priority: 2, arrival: 3),
+    payment_of("first", 1, priority: 2, arrival: 2),
+  ]
+  expect outcome(payments, 2) == "first:sent second:sent last:held"
+}
+
+test "yesterday's hold goes ahead of a new arrival, unless that has a better priority" {
+  var ledger = Ledger.new()
+  hold = payment_of("hold", 60, priority: 2, arrival: 1)
+  events: [Event] = [:day_opened(march(1)), :held(hold), :day_opened(march(2)), :daily_cap_set(100)]
+  for event in events { expect ledger.apply(event) }
+
+  same = payment_of("same", 50, priority: 2, arrival: 2)
+  expect decide(ledger, [same]) == [:released(hold), :held(same)]
+  urgent = payment_of("urgent", 50, priority: 1, arrival: 2)
+  expect decide(ledger, [urgent]) == [:released(urgent)]
+}
