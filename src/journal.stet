@@ -1,0 +1,57 @@
+// The ledger, kept on disk as a log of its events.
+import bytes { Bytes }
+import server/wal
+import ./ledger { Event, Ledger }
+
+// The events of one commit. A crash keeps all of them or none.
+data Record { events: List<Event> }
+
+Record is Bytes { is_saved = true }
+
+const log_name = "journal"
+
+// The log is never checkpointed, since it's also the office's audit trail.
+pub unique type Journal {
+  pub readonly ledger: Ledger,
+  log: wal.BlockingLog,
+  uncommitted: List<Event> = [],
+}
+
+// The log was copied after a crash, and the disk had no room for the copy.
+pub data NoRoom {}
+
+NoRoom is Shown {
+  fn text(self) -> LogLine { "the disk has no room to recover the journal" }
+}
+
+fn replay(edit ledger: Ledger, saved: [u8]) -> Bool {
+  record = bytes.try_decode<Record>(saved) else return false
+  for event in record.events {
+    if not ledger.apply(event) { return false }
+  }
+
+  true
+}
+
+// Fails with the cause :busy if another process has this journal open.
+pub fn Journal.open(folder: Path) -> Journal {
+  var ledger = Ledger.new()
+  log = wal.open_blocking(folder, log_name, saved => replay(edit ledger, saved))
+
+  // Otherwise a release that was replayed might be paid, and then lost in a power failure.
+  if not log.is_ok() { fail NoRoom {} }
+  Journal { ledger, log }
+}
+
+// Changes the ledger at once, and the disk at the next `commit`.
+pub fn Journal.add(edit self, take event: Event) {
+  if not @ledger.apply(event) { panic("an event would break the ledger's rules") }
+  @uncommitted.push(event)
+}
+
+// Returns once the added events are on disk. After a failure the ledger is ahead of the disk, so
+// the program has to stop.
+pub fn Journal.commit(edit self) {
+  if @uncommitted.is_empty() { return }
+  @log.append(bytes.encode(Record { events: replace(edit @uncommitted, []) }))
+}
