@@ -6,7 +6,12 @@ import ./payment { Instruction, Money, Payment }
 
 pub type Cap = Money where it >= 0, "can't be negative"
 
-pub type Event = day_opened(Date) | daily_cap_set(Cap) | released(Payment) | held(Payment)
+pub type Event =
+  | day_opened(Date)
+  | daily_cap_set(Cap)
+  | released(Payment)
+  | held(Payment)
+  | delivered  // Every release so far has reached the outbox.
 
 pub Event is Bytes
 
@@ -20,6 +25,8 @@ pub type Ledger {
   // These two are keyed by the payment's id.
   pub readonly held: Map<Text, Payment> = Map(),
   pub readonly released: Map<Text, Release> = Map(),
+  // The releases that aren't yet known to have reached the outbox, in order.
+  pub readonly undelivered: List<Release> = [],
 }
   // The running total is the sum of the day's releases.
   claim @spent.units == @released.values().sum(release => cents_on(@day, release))
@@ -79,13 +86,16 @@ pub fn Ledger.apply(edit self, event: Event) -> Bool {
       if payment.amount() > @room() or @released.has(payment.id()) { return false }
       if @held.get(payment.id()) is some(waiting) and waiting != payment { return false }
       _ = @held.swap_remove(payment.id())
-      @released[payment.id()] = Release { number: @released.size + 1, day: @day, payment }
+      release = Release { number: @released.size + 1, day: @day, payment }
+      @released[payment.id()] = release
+      @undelivered.push(release)
       @spent += payment.amount()
     }
     :held(payment) => {
       if payment.amount() <= @room() or @find(payment.id()) is not none { return false }
       @held[payment.id()] = payment
     }
+    :delivered => @undelivered.clear()
   }
 
   true

@@ -1,0 +1,86 @@
+// Hands each release to the outbox exactly once.
+//
+// The outbox's reader takes files away, so the outbox can't show what has been delivered. Instead,
+// a release's file is put in staging/ before the journal has the release, and renamed into outbox/
+// afterward. So after a crash, a journaled release is still to be delivered exactly if its file is
+// still in staging/.
+import io
+import json { Json }
+import time { Date }
+import ./ledger { Release }
+import ./payment { Money }
+
+// What a file in the outbox holds.
+pub data Order {
+  release: Int,
+  day: Date,
+  priority: Int,
+  id: Text,
+  payee: Text,
+  amount: Money,
+  reference: Text? = none,
+}
+
+pub Order is Json
+
+fn contents(release: Release) -> Text {
+  instruction = release.payment.instruction
+  order = Order {
+    release: release.number,
+    day: release.day,
+    priority: release.payment.priority,
+    id: instruction.id,
+    payee: instruction.payee,
+    amount: instruction.amount,
+    reference: instruction.reference,
+  }
+
+  "{json.encode(order)}\n"
+}
+
+// The names sort in the order of release.
+fn file_name(release: Release) -> Text { "{release.number.zero_pad(12)}.json" }
+fn staged_path(release: Release) -> Text { "staging/{file_name(release)}" }
+
+// Makes the folders, and removes what was staged for a round that never reached the journal.
+pub fn prepare(office: io.Folder, release_count: Int) {
+  office.make_folders("outbox")
+  office.make_folders("staging")
+  for name in office.list_names("staging") {
+    is_journaled = name.trim_suffix(".json").to_int() is some(number) and number <= release_count
+    if not is_journaled { office.remove("staging/{name}", durable: false) }
+  }
+}
+
+// Returns once the releases' files are on disk in staging/.
+pub fn stage(office: io.Folder, releases: [Release]) {
+  if releases.is_empty() { return }
+  for release in releases {
+    office.save(staged_path(release), contents(release), durable: false)
+  }
+
+  office.sync_all(releases.map(staged_path))
+  office.sync("staging")
+}
+
+pub fn is_staged(office: io.Folder, release: Release) -> Bool {
+  office.exists(staged_path(release))
+}
+
+// Moves the files of journaled releases to the outbox, apart from those that have gone already.
+pub fn deliver(office: io.Folder, releases: [Release]) {
+  for release in releases {
+    if not is_staged(office, release) { continue }
+    target = "outbox/{file_name(release)}"
+    office.rename_new(staged_path(release), target, durable: false) catch io.Error(e) {
+      // On some disks, a crash in the middle of a rename leaves both names.
+      if e.reason is not :exists or office.read(target) != contents(release).bytes { fail e }
+      office.sync("outbox")
+      office.remove(staged_path(release), durable: false)
+    }
+  }
+
+  // The new names are synced first, so that no file can be left with neither.
+  office.sync("outbox")
+  office.sync("staging")
+}
