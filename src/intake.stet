@@ -1,7 +1,8 @@
 // The files in intake/, which have been picked up from the spool and stay until they're journaled.
 // Each one's name says when it arrived and at what priority, so a crash loses neither.
 import io
-import ./payment { Instruction }
+import ./ledger { Ledger, Rejection }
+import ./payment { Instruction, Payment }
 
 // A larger file is rejected unread, so that one can't use up the program's memory.
 const max_file_bytes = 1 << 20
@@ -42,4 +43,53 @@ pub fn read_instruction(office: io.Folder, path: Str) -> Contents {
   }
 
   :valid(payment.parse(contents) catch e { return :malformed("{e}") })
+}
+
+// What a round makes of the files.
+pub data Batch {
+  // The new payments, by id.
+  arrivals: Map<Text, Payment> = Map(),
+  rejections: List<Rejection> = [],
+  // The ids of files that say just what an earlier one did. Such a file is that same payment.
+  repeats: List<Text> = [],
+}
+
+fn Batch.reject(edit self, file: File, reason: Str) {
+  @rejections.push(Rejection { file_name: file.name, arrival: file.arrival, reason })
+}
+
+fn Batch.add(edit self, ledger: Ledger, file: File, instruction: Instruction) {
+  priority = file.priority else return @reject(file, "it isn't in a priority's folder")
+  match ledger.find(instruction.id) else @arrivals.get(instruction.id)?.instruction {
+    none => @arrivals[instruction.id] = Payment { instruction, priority, arrival: file.arrival }
+    some(earlier) if earlier == instruction => @repeats.push(instruction.id)
+    some(_) => @reject(file, "another payment has its id")
+  }
+}
+
+pub fn read_batch(office: io.Folder, files: [File], ledger: Ledger) -> Batch {
+  var batch = Batch {}
+  for file in files {
+    if ledger.rejected.has(file.name) { continue }  // A crash came before it was cleared away.
+    match read_instruction(office, "intake/{file.name}") {
+      :valid(instruction) => batch.add(ledger, file, instruction)
+      :malformed(reason) => batch.reject(file, reason)
+    }
+  }
+
+  batch
+}
+
+// Moves the rejected files to rejected/, and removes the rest. Their batch has to be journaled.
+pub fn clear(office: io.Folder, files: [File], ledger: Ledger) {
+  for file in files {
+    if ledger.rejected.has(file.name) {
+      office.rename("intake/{file.name}", "rejected/{file.name}", durable: false)
+    } else {
+      office.remove("intake/{file.name}", durable: false)
+    }
+  }
+
+  office.sync("rejected")
+  office.sync("intake")
 }

@@ -6,11 +6,15 @@ import ./payment { Instruction, Money, Payment }
 
 pub type Cap = Money where it >= 0, "can't be negative"
 
+// A file that isn't a payment. It's kept in rejected/ under this name.
+pub data Rejection { file_name: Text, arrival: Int, reason: Text }
+
 pub type Event =
   | day_opened(Date)
   | daily_cap_set(Cap)
   | released(Payment)
   | held(Payment)
+  | rejected(Rejection)
   | delivered  // Every release so far has reached the outbox.
 
 pub Event is Bytes
@@ -25,6 +29,9 @@ pub type Ledger {
   // These two are keyed by the payment's id.
   pub readonly held: Map<Text, Payment> = Map(),
   pub readonly released: Map<Text, Release> = Map(),
+  // This is keyed by the file's name.
+  pub readonly rejected: Map<Text, Rejection> = Map(),
+  pub readonly last_arrival: Int = 0,
   // The releases that aren't yet known to have reached the outbox, in order.
   pub readonly undelivered: List<Release> = [],
 }
@@ -90,10 +97,17 @@ pub fn Ledger.apply(edit self, event: Event) -> Bool {
       @released[payment.id()] = release
       @undelivered.push(release)
       @spent += payment.amount()
+      @last_arrival = max(@last_arrival, payment.arrival)
     }
     :held(payment) => {
       if payment.amount() <= @room() or @find(payment.id()) is not none { return false }
       @held[payment.id()] = payment
+      @last_arrival = max(@last_arrival, payment.arrival)
+    }
+    :rejected(rejection) => {
+      if @rejected.has(rejection.file_name) { return false }
+      @rejected[rejection.file_name] = rejection
+      @last_arrival = max(@last_arrival, rejection.arrival)
     }
     :delivered => @undelivered.clear()
   }
