@@ -6,8 +6,10 @@ with Fs, Disk, FileInfo, FileControl = FakeDisk.new(), Log = FakeLog.new()
 const first_order =
   `{"release":1,"day":"2027-03-01","priority":1,"id":"a","payee":"Ann","amount":60.00}`
 
+fn open_office() -> Office { Office.open("office", 100, Zone.new_utc()) }
+
 fn with_two_releases() -> Office {
-  var office = Office.open("office")
+  var office = open_office()
   office.commit([
     :day_opened(march(1)),
     :daily_cap_set(100),
@@ -28,7 +30,7 @@ test "releases reach the outbox as numbered files" {
 fn restarted(take office: Office) -> Office {
   Disk.kill_process()
   _ = take office
-  Office.open("office")
+  open_office()
 }
 
 test "a restart delivers what's still staged, and not what the outbox's reader has taken" {
@@ -54,11 +56,46 @@ test "some other file in the outbox isn't replaced, and the release isn't lost" 
 }
 
 test "what was staged but never journaled is discarded" {
-  var office = Office.open("office")
+  var office = open_office()
   Disk.sync.answer_next(:failed(:other))
   expect office.commit([:daily_cap_set(100), :released(payment_of("a", 60))]) fails _
   expect io.list_names("office/staging").size == 1
   var next = restarted(office)
   next.deliver()
   expect io.list_names("office/staging").is_empty() and io.list_names("office/outbox").is_empty()
+}
+
+fn with_one_arrival() -> Office {
+  Fs.files["office/spool/1/x"] = copy `{"id":"invoice-7","payee":"Ann","amount":5}`.bytes
+  open_office()
+}
+
+// The staged file has the id too, but it's JSON.
+fn is_journal_entry(write: CallOf<Disk.write_at>) -> Bool {
+  write.args.data.contains("invoice-7") and not write.args.data.starts_with("\{")
+}
+
+// The journal is the only file that's synced by the blocking `Disk.sync`.
+fn is_entry_synced() -> Bool {
+  entry = Disk.write_at.calls.first_where(is_journal_entry) else return false
+  Disk.sync.calls.any(sync => sync.start_index > entry.start_index and sync.result == :done)
+}
+
+test "the journal's entry is synced before the payment reaches the outbox" {
+  var office = with_one_arrival()
+  _ = office.run_round()
+  expect FileControl.rename_new_in(to: "000000000001.json") called
+  expect before FileControl.rename_new_in(to: name) {
+    name != "000000000001.json" or is_entry_synced()
+  }
+}
+
+test "if the journal can't be synced, nothing is paid until a later run" {
+  var office = with_one_arrival()
+  Disk.sync.answer_next(:failed(:other))
+  expect office.run_round() fails _
+  expect io.list_names("office/outbox").is_empty()
+  var next = restarted(office)
+  _ = next.run_round()
+  expect io.list_names("office/outbox") == ["000000000001.json"]
 }

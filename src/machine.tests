@@ -1,0 +1,42 @@
+// Helpers for the tests that run the real main on a simulated machine.
+import io
+import json
+import server/scenarios { main_host, run_command, wait, write_file }
+import ./outbox { Order }
+
+pub fn instruction(id: Str, amount: Str) -> Text {
+  "\{\"id\":\"{id}\",\"payee\":\"Ann\",\"amount\":{amount}}"
+}
+
+// Drops a payment in a folder of the spool, as a file that's named for its id.
+pub fn send(folder: Str, id: Str, amount: Str) {
+  send_file("{folder}/{id}", instruction(id, amount))
+}
+
+pub fn send_file(path: Str, contents: Str) {
+  wait(10ms)
+  write_file("office/spool/{path}", contents)
+}
+
+pub fn names_in(folder: Str) -> List<Text> {
+  main_host().run_function(() => {
+    (io.Folder.open_to_read("office").list_names(folder)) catch e { panic("{e}") }
+  })
+}
+
+pub fn orders() -> List<Order> {
+  names_in("outbox").map(name => {
+    contents = scenarios.read_file("office/outbox/{name}") else panic("it was just listed")
+    json.try_decode<Order>(contents) else panic("an order is incomplete")
+  })
+}
+
+// The ids in the outbox, in order.
+pub fn paid() -> Text { orders().map(order => order.id).join(" ") }
+
+// Runs a round with a daily cap of 100, and returns its log.
+pub fn round() -> Text {
+  result = run_command("round office --cap 100")
+  expect result.exit_code == 0
+  result.stderr
+}
