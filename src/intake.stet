@@ -15,7 +15,8 @@ pub type Contents = valid(Instruction) | malformed(reason: Text)
 // The priority is none for a file that wasn't in a priority's folder.
 pub data File { name: Text, arrival: Int, priority: Int? }
 
-pub fn file_name(arrival: Int, priority: Int?, original: Str) -> Text {
+pub fn file_name(arrival: Int, priority: Int?, spool_path: Str) -> Text {
+  original = spool_path.cut_last('/').1 else spool_path
   label = if priority is some(number) { "{number}" } else { "none" }
   "{arrival.zero_pad(12)}-{label}-{original.first_bytes(max_kept_name_bytes)}"
 }

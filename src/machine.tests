@@ -24,8 +24,11 @@ pub fn names_in(folder: Str) -> List<Text> {
   })
 }
 
+// The outbox's reader leaves hidden files alone.
+pub fn order_names() -> List<Text> { names_in("outbox").filter(name => not name.starts_with(".")) }
+
 pub fn orders() -> List<Order> {
-  names_in("outbox").map(name => {
+  order_names().map(name => {
     contents = scenarios.read_file("office/outbox/{name}") else panic("it was just listed")
     json.try_decode<Order>(contents) else panic("an order is incomplete")
   })

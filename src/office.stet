@@ -29,7 +29,7 @@ pub fn Office.today(self) -> Date { @zone.to_local(Clock.now()).date }
 pub fn Office.run_round(edit self) -> spool.Leftovers {
   @deliver()  // An earlier run may have been cut short.
 
-  leftovers = spool.pick_up(@folder, @next_arrival())
+  leftovers = spool.pick_up(@folder, @journal.ledger.last_arrival)
   files = intake.list(@folder)
   batch = intake.read_batch(@folder, files, @journal.ledger)
 
@@ -43,11 +43,6 @@ pub fn Office.run_round(edit self) -> spool.Leftovers {
   @deliver()
   intake.clear(@folder, files, @journal.ledger)
   leftovers
-}
-
-// Files that a crash left in intake/ have their numbers, though the journal doesn't know them yet.
-fn Office.next_arrival(self) -> Int {
-  max(@journal.ledger.last_arrival, intake.list(@folder).last()?.arrival else 0) + 1
 }
 
 fn Office.update_day(edit self) {

@@ -43,7 +43,7 @@ test "a restart delivers what's still staged, and not what the outbox's reader h
 
 test "a file that a crash left under both names is delivered once" {
   var office = with_two_releases()
-  io.save("office/outbox/000000000001.json", "{first_order}\n")
+  io.save("office/outbox/.000000000001.json", "{first_order}\n")
   office.deliver()
   expect io.list_names("office/outbox").size == 2 and io.list_names("office/staging").is_empty()
 }
@@ -52,7 +52,9 @@ test "some other file in the outbox isn't replaced, and the release isn't lost" 
   var office = with_two_releases()
   io.save("office/outbox/000000000001.json", "another")
   expect office.deliver() fails io.Error { reason: :exists, .. }
-  expect io.list_names("office/staging").size == 2
+  io.remove("office/outbox/000000000001.json")
+  office.deliver()
+  expect io.read_text("office/outbox/000000000001.json") == "{first_order}\n"
 }
 
 test "what was staged but never journaled is discarded" {
@@ -86,7 +88,7 @@ test "the journal's entry is synced before the payment reaches the outbox" {
   _ = office.run_round()
   expect FileControl.rename_new_in(to: "000000000001.json") called
   expect before FileControl.rename_new_in(to: name) {
-    name != "000000000001.json" or is_entry_synced()
+    not name.ends_with(".json") or is_entry_synced()
   }
 }
 

@@ -1,9 +1,12 @@
 // Hands each release to the outbox exactly once.
 //
 // The outbox's reader takes files away, so the outbox can't show what has been delivered. Instead,
-// a release's file is put in staging/ before the journal has the release, and renamed into outbox/
-// afterward. So after a crash, a journaled release is still to be delivered exactly if its file is
-// still in staging/.
+// a release's file is put in staging/ before the journal has the release, and only renamed after
+// that. So a journaled release is still to be delivered exactly if its file is still on the way.
+//
+// A power failure can half undo a move between folders, and bring back a staged file that the
+// reader has already paid. So the file enters outbox/ under a hidden name, and gets its real one
+// when staging/ has lost it for good.
 import io
 import json { Json }
 import time { Date }
@@ -41,6 +44,7 @@ fn contents(release: Release) -> Text {
 // The names sort in the order of release.
 fn file_name(release: Release) -> Text { "{release.number.zero_pad(12)}.json" }
 fn staged_path(release: Release) -> Text { "staging/{file_name(release)}" }
+fn hidden_path(release: Release) -> Text { "outbox/.{file_name(release)}" }
 
 // Makes the folders, and removes what was staged for a round that never reached the journal.
 pub fn prepare(office: io.Folder, release_count: Int) {
@@ -63,24 +67,26 @@ pub fn stage(office: io.Folder, releases: [Release]) {
   office.sync("staging")
 }
 
-pub fn is_staged(office: io.Folder, release: Release) -> Bool {
-  office.exists(staged_path(release))
-}
-
-// Moves the files of journaled releases to the outbox, apart from those that have gone already.
+// Delivers the files of journaled releases, apart from those that have gone already.
 pub fn deliver(office: io.Folder, releases: [Release]) {
   for release in releases {
-    if not is_staged(office, release) { continue }
-    target = "outbox/{file_name(release)}"
-    office.rename_new(staged_path(release), target, durable: false) catch io.Error(e) {
-      // On some disks, a crash in the middle of a rename leaves both names.
-      if e.reason is not :exists or office.read(target) != contents(release).bytes { fail e }
-      office.sync("outbox")
-      office.remove(staged_path(release), durable: false)
+    if office.exists(staged_path(release)) and not office.exists(hidden_path(release)) {
+      office.rename_new(staged_path(release), hidden_path(release), durable: false)
     }
   }
 
-  // The new names are synced first, so that no file can be left with neither.
   office.sync("outbox")
+
+  // A file is only still staged if a crash left it under both names.
+  for release in releases { office.remove(staged_path(release), durable: false) }
   office.sync("staging")
+
+  for release in releases {
+    if office.exists(hidden_path(release)) {
+      office.rename_new(hidden_path(release), "outbox/{file_name(release)}", durable: false)
+    }
+
+    // With one sync for all, a power failure could hide an earlier release and keep a later one.
+    office.sync("outbox")
+  }
 }

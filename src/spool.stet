@@ -2,10 +2,11 @@
 //
 // A file is renamed into intake/ before it's read. Upstream can then reuse its name at any moment,
 // and the file that's removed in the end is sure to be the one that was read.
+import bytes { Bytes }
 import file_details
 import io
 import logging
-import system { FileTime }
+import unix
 import ./intake
 
 // How many files or folders were left for a later round: those that are still being written, and
@@ -13,7 +14,16 @@ import ./intake
 pub data Leftovers { unfinished: Int = 0, stuck: Int = 0 }
 
 // The path is below spool/.
-data Found { path: Text, is_regular: Bool, changed: FileTime }
+data Found { path: Text, metadata: unix.Metadata }
+
+// A round's moves are saved before the first is made. A power failure may undo any of them, and a
+// move overwrites its file's change time, so nothing else would show the order of arrival.
+data Plan { moves: List<Move> }
+data Move { source: Text, inode: Int, target: Text }
+
+Plan is Bytes { is_saved = true }
+
+const plan_path = "intake/.moves"
 
 // How long a file that isn't a whole instruction gets, if Linux won't say whether it's still open.
 const time_to_finish = 1m
@@ -26,10 +36,14 @@ fn priority_of(path: Str) -> Int? {
   folder.parse_digits(10)
 }
 
-// Trouble with one file mustn't stop the other payments, but trouble with the disk does.
+// A file that's out of reach mustn't stop the other payments. Any other failure does stop the
+// round, so that a passing fault can't cost a payment its turn.
 fn Leftovers.add_stuck(edit self, problem: io.Error) {
   if problem.reason is :missing { return }  // Its writer has taken it back.
-  if problem.reason is :other | :full | :too_many { fail problem }
+  if problem.reason is not (:denied | :read_only | :cross_device | :invalid | :link | :not_folder) {
+    fail problem
+  }
+
   logging.error("can't pick up", [("problem", "{problem}")])
   @stuck += 1
 }
@@ -44,52 +58,95 @@ fn find_files(office: io.Folder, edit leftovers: Leftovers) -> List<Found> {
       continue
     }
 
-    if metadata is some(file) {
-      found.push(Found { path: entry.name, is_regular: file.kind is :file, changed: file.changed })
-    }
+    found.push(Found { path: entry.name, metadata: metadata else continue })
   }
 
   found
 }
 
 fn is_finished(office: io.Folder, file: Found) -> Bool {
-  if not file.is_regular { return true }
+  if file.metadata.kind is not :file { return true }
   path = "spool/{file.path}"
   if office.is_open_for_writing(path) is some(is_open) { return not is_open }
 
   // Linux won't say for another user's file. But no part of an instruction is valid by itself.
   now = Clock.now()
-  is_recent = now - time_to_finish < file.changed.moment() < now + time_to_finish
+  is_recent = now - time_to_finish < file.metadata.changed.moment() < now + time_to_finish
   not is_recent or intake.read_instruction(office, path) is :valid(_)
 }
 
-// Moves the finished files to intake/, and numbers them in order of arrival from `first_arrival`.
-pub fn pick_up(office: io.Folder, first_arrival: Int) -> Leftovers {
-  var leftovers = Leftovers {}, arrival = first_arrival, emptied = Set<Text>()
+fn plan_moves(office: io.Folder, last_arrival: Int, edit leftovers: Leftovers) -> Plan {
+  var moves = List<Move>()
 
   // A writer can set a file's modification time, but not its change time, which a rename sets too.
-  for file in find_files(office, edit leftovers).sorted_by(each => (each.changed, each.path[..])) {
-    source = "spool/{file.path}"
-    (folder, some(name)) = source.cut_last('/') else panic("the path has a slash")
-    {
-      if not is_finished(office, file) {
-        leftovers.unfinished += 1
-        continue
-      }
-
-      target = intake.file_name(arrival, priority_of(file.path), name)
-      office.rename_new(source, "intake/{target}", durable: false)
-    } catch e {
+  files =
+    find_files(office, edit leftovers).sorted_by(file => (file.metadata.changed, file.path[..]))
+  for file in files {
+    can_move = is_finished(office, file) catch e {
       leftovers.add_stuck(e)
       continue
     }
 
-    arrival += 1
-    emptied.add(folder)
+    if not can_move {
+      leftovers.unfinished += 1
+      continue
+    }
+
+    name = intake.file_name(last_arrival + moves.size + 1, priority_of(file.path), file.path)
+    moves.push(Move {
+      source: "spool/{file.path}",
+      inode: file.metadata.inode,
+      target: "intake/{name}",
+    })
+  }
+
+  Plan { moves }
+}
+
+// It's safe to make a move again, since a newer file of the same name is left where it is.
+fn make_move(office: io.Folder, move: Move) {
+  if office.stat(move.source)?.inode != move.inode { return }
+  match office.stat(move.target) {
+    none => office.rename_new(move.source, move.target, durable: false)
+    // A crash left the file under both names.
+    some(target) => if target.inode == move.inode { office.remove(move.source) }
+  }
+}
+
+fn carry_out(office: io.Folder, plan: Plan, edit leftovers: Leftovers) {
+  var emptied = Set<Text>()
+  for move in plan.moves {
+    make_move(office, move) catch e {
+      leftovers.add_stuck(e)
+      continue
+    }
+
+    emptied.add(move.source.cut_last('/').0)
   }
 
   // The new names are synced first, so that no file can be left with neither.
   office.sync("intake")
   office.sync_all(emptied.keys())
+  office.remove(plan_path)
+}
+
+// Moves the finished files to intake/, and numbers them in order of arrival. `last_journaled` is
+// the highest number in the journal.
+pub fn pick_up(office: io.Folder, last_journaled: Int) -> Leftovers {
+  var leftovers = Leftovers {}
+  if office.exists(plan_path) {
+    saved =
+      bytes.try_decode<Plan>(office.read(plan_path)) else fail office.error(plan_path, :invalid)
+    carry_out(office, saved, edit leftovers)
+  }
+
+  // A crash may have left files in intake/ that the journal doesn't know yet.
+  last_arrival = max(last_journaled, intake.list(office).last()?.arrival else 0)
+  plan = plan_moves(office, last_arrival, edit leftovers)
+  if not plan.moves.is_empty() {
+    office.save(plan_path, bytes.encode(plan))
+    carry_out(office, plan, edit leftovers)
+  }
+
   leftovers
 }

@@ -26,7 +26,7 @@ test "files are numbered as they arrived, from any depth, and hidden ones are le
     drop_file(office, path)
   }
 
-  expect pick_up(office, 5) == Leftovers {}
+  expect pick_up(office, 4) == Leftovers {}
   expect office.list_names("intake")
     == ["000000000005-2-z", "000000000006-1-y", "000000000007-none-x", "000000000008-none-7"]
   expect intake.list(office).map(file => file.priority) == [2, 1, none, none]
@@ -36,15 +36,15 @@ test "files are numbered as they arrived, from any depth, and hidden ones are le
 test "a file with the longest name is picked up" {
   office = empty_office()
   drop_file(office, "1/{"é".repeat(127)}")
-  expect pick_up(office, 1) == Leftovers {} and intake.list(office).size == 1
+  expect pick_up(office, 0) == Leftovers {} and intake.list(office).size == 1
 }
 
 test "a file that's still open is left until it's closed" {
   office = empty_office()
   file = office.open_to_write("spool/1/a")
-  expect pick_up(office, 1) == Leftovers { unfinished: 1 }
+  expect pick_up(office, 0) == Leftovers { unfinished: 1 }
   file.close()
-  expect pick_up(office, 1) == Leftovers {} and intake.list(office).size == 1
+  expect pick_up(office, 0) == Leftovers {} and intake.list(office).size == 1
 }
 
 test "another user's file is taken once it's whole, or has had a minute" {
@@ -52,16 +52,16 @@ test "another user's file is taken once it's whole, or has had a minute" {
   drop_file(office, "1/half", whole[..20])
   drop_file(office, "1/whole")
   Fs.user = 1000
-  expect pick_up(office, 1) == Leftovers { unfinished: 1 }
+  expect pick_up(office, 0) == Leftovers { unfinished: 1 }
   expect office.list_names("intake") == ["000000000001-1-whole"]
   _ = tasks.sleep(1m)
-  expect pick_up(office, 2) == Leftovers {} and intake.list(office).size == 2
+  expect pick_up(office, 0) == Leftovers {} and intake.list(office).size == 2
 }
 
 test "a folder that can't be read or emptied doesn't hold up the others" {
   office = empty_office()
   for path in ["1/bank/a", "02/b"] { drop_file(office, path) }
   file_details.chmod("office/spool/1/bank", each(0, 0o400, 0o500))
-  expect pick_up(office, 1) == Leftovers { stuck: 1 }
-  expect office.list_names("intake") == ["000000000001-2-b"]
+  expect pick_up(office, 0) == Leftovers { stuck: 1 }
+  expect intake.list(office).map(file => file.priority) == [2]
 }

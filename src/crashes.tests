@@ -1,0 +1,57 @@
+// Kills, power cuts and a failing disk, at each step of a round.
+import io
+import server/scenarios { day, main_host, move_clock, power_loss, run_command }
+import ./machine { names_in, paid, round, send, send_file }
+import ./main
+
+with scenarios
+
+fn with_tool(scene: fn()) { scenarios.run(main.main, autostart: false, scene) }
+
+// Plays the bank's side, which takes each file out of the outbox for good. Returns the ids.
+fn collect() -> List<Text> {
+  ids = machine.orders().map(order => order.id)
+  for name in machine.order_names() {
+    main_host().run_function(() => io.remove("office/outbox/{name}") catch e { panic("{e}") })
+  }
+
+  ids
+}
+
+// Leaves one hold from an earlier round, and five files in the spool.
+fn fill_spool() {
+  send("2", "old-hold", "101")
+  _ = round()
+  send("2", "z", "40")
+  send("2", "hold", "30")
+  send("2", "small", "10")
+  send("1", "urgent", "50")
+  send_file("1/bad", "nonsense")
+  main_host().run_function(() => io.sync_tree("office") catch e { panic("{e}") })
+}
+
+fn check_recovery() {
+  var bank = collect()
+  if each(true, false) { power_loss() }
+  _ = round()
+  bank += collect()
+  expect bank == ["urgent", "z", "small"]
+
+  power_loss()
+  move_clock(day)
+  expect run_command("round office --cap 1000").exit_code == 0
+  expect collect() == ["old-hold", "hold"]
+  for folder in ["spool/1", "spool/2", "intake", "staging", "outbox"] {
+    expect names_in(folder).is_empty()
+  }
+}
+
+test "whatever fails, each payment is paid once, in its turn, and no hold is forgotten" {
+  set_time_limit(120s)
+  with_tool(() => {
+    fill_spool()
+    _ = simulate(() => run_command("round office --cap 100"))
+    check_recovery()
+    expect names_in("rejected") == ["000000000006-1-bad"]
+  })
+}
