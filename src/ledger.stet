@@ -12,6 +12,7 @@ pub data Rejection { file_name: Text, arrival: Int, reason: Text }
 pub type Event =
   | day_opened(Date)
   | daily_cap_set(Cap)
+  | cap_changed(Cap)  // An operator has set the cap for the rest of the day.
   | released(Payment)
   | held(Payment)
   | rejected(Rejection)
@@ -25,6 +26,7 @@ pub data Release { number: Int, day: Date, payment: Payment }
 pub type Ledger {
   pub readonly day: Date = Date { year: 1970, month: 1, day: 1 },
   pub readonly daily_cap: Cap = 0,
+  pub readonly changed_cap: Cap? = none,
   pub readonly spent: Cap = 0,
   // These two are keyed by the payment's id.
   pub readonly held: Map<Text, Payment> = Map(),
@@ -48,7 +50,7 @@ spec fn cents_on(day: Date, release: Release) -> Int {
 
 pub fn Ledger.new() -> Ledger { Ledger {} }
 
-pub fn Ledger.cap(self) -> Cap { @daily_cap }
+pub fn Ledger.cap(self) -> Cap { @changed_cap else @daily_cap }
 
 // A cap may be lowered to less than has been spent, which leaves no room.
 pub fn Ledger.room(self) -> Money {
@@ -78,6 +80,11 @@ pub fn Ledger.apply(edit self, event: Event) -> Bool {
     @held.get(id) == payment or @released.get(id)?.payment == payment
   }
 
+  // An operator's cap is in force at once, and until it's changed again or the day ends.
+  claim if event is :cap_changed(cap) { result and @cap() == cap }
+  claim if @day == old @day and event is not :cap_changed(_) { @changed_cap == old @changed_cap }
+  claim if @day != old @day { @cap() == old @daily_cap }
+
   // A day that has ended never gets its room back.
   claim @day >= old @day
   claim result or identical(self, old self)
@@ -86,9 +93,11 @@ pub fn Ledger.apply(edit self, event: Event) -> Bool {
     :day_opened(day) => {
       if day <= @day { return false }
       @day = day
+      @changed_cap = none
       @spent = 0
     }
     :daily_cap_set(cap) => @daily_cap = cap
+    :cap_changed(cap) => @changed_cap = cap
     :released(payment) => {
       if payment.amount() > @room() or @released.has(payment.id()) { return false }
       if @held.get(payment.id()) is some(waiting) and waiting != payment { return false }

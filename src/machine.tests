@@ -43,3 +43,5 @@ pub fn round() -> Text {
   expect result.exit_code == 0
   result.stderr
 }
+
+pub fn set_cap(amount: Str) { expect run_command("cap office {amount}").exit_code == 0 }

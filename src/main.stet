@@ -4,6 +4,7 @@ import error
 import io
 import system
 import zone
+import ./cap_request
 import ./ledger { Cap }
 import ./office { Office }
 
@@ -12,6 +13,7 @@ data Payout { command: Command }
 
 type Command =
   | round(folder: cli.File, RoundOptions)  // run one release round
+  | cap(folder: cli.File, amount: Cap)     // change the cap for the rest of the day
 
 data RoundOptions {
   cap: Cap,  // the most that may be released in a day
@@ -27,12 +29,21 @@ fn open_office(top: Path, daily_cap: Cap) -> Office {
   }
 }
 
+fn change_cap(top: Path, cap: Cap) {
+  // A cap that was saved in a mistyped folder would seem to be in force.
+  folder = io.Folder.open_to_edit(top)
+  if not folder.exists("journal") { fail error.other("no round has ever run in {top.display()}") }
+  cap_request.save(folder, cap)
+  Console.print("the cap is {cap} for the rest of the day")
+}
+
 fn run(command: Command) {
   match command {
     :round(folder, options) => {
       var opened = open_office(folder.path(), options.cap)
       if opened.run_round().stuck > 0 { fail error.other("some files couldn't be picked up") }
     }
+    :cap(folder, amount) => change_cap(folder.path(), amount)
   }
 }
 

@@ -4,6 +4,7 @@ import io
 import logging
 import time { Date }
 import zone { Zone }
+import ./cap_request
 import ./intake
 import ./journal { Journal }
 import ./ledger { Cap, Event }
@@ -33,11 +34,7 @@ pub fn Office.run_round(edit self) -> spool.Leftovers {
   files = intake.list(@folder)
   batch = intake.read_batch(@folder, files, @journal.ledger)
 
-  @update_day()
-  if @journal.ledger.daily_cap != @daily_cap { @journal.add(:daily_cap_set(@daily_cap)) }
-  decisions = batch.rejections.map(rejection => Event.rejected(rejection))
-    + round.decide(@journal.ledger, batch.arrivals.values())
-  @commit(decisions)
+  decisions = @decide(batch)
   report.log_round(decisions, batch.repeats, @journal.ledger)
 
   @deliver()
@@ -45,8 +42,32 @@ pub fn Office.run_round(edit self) -> spool.Leftovers {
   leftovers
 }
 
-fn Office.update_day(edit self) {
+// Decides the round under the cap as it now stands, and journals that.
+fn Office.decide(edit self, batch: intake.Batch) -> List<Event> {
+  _lock = cap_request.lock(@folder)
   today = @today()
+  @update_day(today)
+  if @journal.ledger.daily_cap != @daily_cap { @journal.add(:daily_cap_set(@daily_cap)) }
+  request = cap_request.load(@folder)
+  if request is some(change) { @change_cap(change, today) }
+
+  decisions = batch.rejections.map(rejection => Event.rejected(rejection))
+    + round.decide(@journal.ledger, batch.arrivals.values())
+  @commit(decisions)
+  if request is not none { cap_request.remove(@folder) }
+  decisions
+}
+
+fn Office.change_cap(edit self, request: cap_request.Request, today: Date) {
+  if @zone.to_local(request.made_at).date < today {
+    logging.warn("a change of cap came too late for its day", [("cap", "{request.cap}")])
+  } else {
+    @journal.add(:cap_changed(request.cap))
+    logging.info("the cap is changed for the rest of the day", [("cap", "{request.cap}")])
+  }
+}
+
+fn Office.update_day(edit self, today: Date) {
   day = @journal.ledger.day
   if today > day { @journal.add(:day_opened(today)) }
   if today < day {
