@@ -1,5 +1,5 @@
 // An operator's changes to the cap.
-import server/scenarios { day, move_clock, run_command, write_file }
+import server/scenarios { check_concurrent, day, move_clock, run_command, write_file }
 import ./machine { paid, round, send, set_cap }
 import ./main
 
@@ -68,5 +68,12 @@ test "a lower cap isn't lost, whatever fails in the round that takes it up" {
     send("1", "b", "1")
     _ = simulate(() => run_command("round office --cap 100"))
     expect round().contains("cap=60.00") and paid() == "a"
+  })
+}
+
+test "a change that's made during a round comes wholly before it or after it" {
+  with_office(() => {
+    set_cap("110")
+    check_concurrent("round office --cap 100", "cap office 0", reads: ["status office --all"])
   })
 }

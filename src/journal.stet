@@ -33,6 +33,13 @@ fn replay(edit ledger: Ledger, saved: [u8]) -> Bool {
   true
 }
 
+// Reads the ledger without changing the journal, even while another process has it open.
+pub fn read_ledger(folder: Path) -> Ledger {
+  var ledger = Ledger.new()
+  wal.read(folder, log_name, saved => replay(edit ledger, saved))
+  ledger
+}
+
 // Fails with the cause :busy if another process has this journal open.
 pub fn Journal.open(folder: Path) -> Journal {
   var ledger = Ledger.new()

@@ -5,22 +5,30 @@ import io
 import system
 import zone
 import ./cap_request
+import ./journal
 import ./ledger { Cap }
 import ./office { Office }
+import ./report
 
 // Releases payments by priority, under a daily cap.
 data Payout { command: Command }
 
 type Command =
-  | round(folder: cli.File, RoundOptions)  // run one release round
-  | cap(folder: cli.File, amount: Cap)     // change the cap for the rest of the day
+  | round(folder: cli.File, RoundOptions)    // run one release round
+  | cap(folder: cli.File, amount: Cap)       // change the cap for the rest of the day
+  | status(folder: cli.File, StatusOptions)  // show the day's room and the holds
 
 data RoundOptions {
   cap: Cap,  // the most that may be released in a day
 }
 
+data StatusOptions {
+  all: Bool,  // list what's released and rejected too
+}
+
 Payout is cli.Cli { command as "COMMAND" }
 RoundOptions is cli.Cli { cap as "--cap AMOUNT" }
+StatusOptions is cli.Cli
 
 fn open_office(top: Path, daily_cap: Cap) -> Office {
   local_zone = zone.local(system.time_zone())
@@ -37,6 +45,12 @@ fn change_cap(top: Path, cap: Cap) {
   Console.print("the cap is {cap} for the rest of the day")
 }
 
+fn print_status(top: Path, shows_all: Bool) {
+  // In this order, a request that a round takes up meanwhile is seen in one place or the other.
+  request = cap_request.load(io.Folder.open_to_read(top))
+  io.write_stdout(report.status(journal.read_ledger("{top}/journal"), request, shows_all))
+}
+
 fn run(command: Command) {
   match command {
     :round(folder, options) => {
@@ -44,6 +58,7 @@ fn run(command: Command) {
       if opened.run_round().stuck > 0 { fail error.other("some files couldn't be picked up") }
     }
     :cap(folder, amount) => change_cap(folder.path(), amount)
+    :status(folder, options) => print_status(folder.path(), options.all)
   }
 }
 

@@ -1,6 +1,6 @@
 // These tests run the real main on a simulated machine, which starts on 2027-03-01 at 09:00 UTC.
 import server/scenarios { day, move_clock, read_file, run_command }
-import ./machine { instruction, names_in, orders, paid, round, send, send_file }
+import ./machine { instruction, names_in, orders, paid, round, send, send_file, set_cap }
 
 with scenarios
 
@@ -84,5 +84,36 @@ test "the cap has to be given, in whole cents" {
   with_tool(() => {
     options = each("", " --cap -1", " --cap 1.001", " --cap lots")
     expect run_command("round office{options}").exit_code == 2
+  })
+}
+
+test "status shows the room and the holds, and with --all the state of everything" {
+  with_tool(() => {
+    expect run_command("status office").exit_code == 1
+    send("2", "later", "1000")
+    send("1", "a", "60")
+    send("1", "sooner", "50")
+    send("soon", "lost", "1")
+    _ = round()
+    set_cap("70")
+    expect run_command("status office --all").stdout == """
+      2027-03-01: cap 100.00, released 60.00, room 40.00
+      a cap of 70.00 is waiting for the next round
+      STATE     PRIORITY   AMOUNT  ID OR FILE
+      held             1    50.00  sooner
+      held             2  1000.00  later
+      released         1    60.00  a                       2027-03-01
+      rejected                     000000000004-none-lost  it isn't in a priority's folder
+
+      """
+
+    _ = round()
+    expect run_command("status office").stdout == """
+      2027-03-01: cap 70.00, released 60.00, room 10.00
+      STATE  PRIORITY   AMOUNT  ID OR FILE
+      held          1    50.00  sooner
+      held          2  1000.00  later
+
+      """
   })
 }

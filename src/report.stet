@@ -1,5 +1,7 @@
 // What operators are told.
 import logging
+import unicode
+import ./cap_request { Request }
 import ./ledger { Event, Ledger }
 import ./payment { Payment }
 
@@ -32,4 +34,35 @@ pub fn log_round(decisions: [Event], repeats: [Text], ledger: Ledger) {
     ("cap", "{ledger.cap()}"),
     ("room", "{ledger.room()}"),
   ])
+}
+
+fn payment_row(state: Str, payment: Payment, note: Str) -> List<Text> {
+  [state, "{payment.priority}", "{payment.amount()}", payment.id(), note]
+}
+
+// The holds are listed in the order of their turns. With `shows_all`, so is all that's finished.
+pub fn status(ledger: Ledger, request: Request?, shows_all: Bool) -> Text {
+  var text = "{ledger.day}: cap {ledger.cap()}, released {ledger.spent}, room {ledger.room()}\n"
+  if request is some(change) {
+    text.add("a cap of {change.cap} is waiting for the next round\n")
+  }
+
+  var rows = List<List<Text>>()
+  for payment in ledger.held.values().sorted_by(each => (each.priority, each.arrival)) {
+    rows.push(payment_row("held", payment, ""))
+  }
+
+  if shows_all {
+    for _, release in ledger.released {
+      rows.push(payment_row("released", release.payment, "{release.day}"))
+    }
+
+    for name, rejection in ledger.rejected {
+      rows.push(["rejected", "", "", name, rejection.reason])
+    }
+  }
+
+  if rows.is_empty() { return text }
+  rows.insert(0, ["STATE", "PRIORITY", "AMOUNT", "ID OR FILE"])
+  text + unicode.format_table(rows, [:left, :right, :right])
 }
