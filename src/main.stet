@@ -2,6 +2,7 @@
 import cli
 import error
 import io
+import sockets
 import system
 import zone
 import ./cap_request
@@ -9,14 +10,23 @@ import ./journal
 import ./ledger { Cap }
 import ./office { Office }
 import ./report
+import ./watcher
 
 // Releases payments by priority, under a daily cap.
 data Payout { command: Command }
 
 type Command =
+  | watch(folder: cli.File, WatchOptions)    // keep releasing payments as they arrive
   | round(folder: cli.File, RoundOptions)    // run one release round
   | cap(folder: cli.File, amount: Cap)       // change the cap for the rest of the day
   | status(folder: cli.File, StatusOptions)  // show the day's room and the holds
+
+data WatchOptions {
+  cap: Cap,             // the most that may be released in a day
+  gather: Gather = 5s,  // how long a round waits after an arrival, for others to compete with it
+}
+
+type Gather = Duration where it >= 0s
 
 data RoundOptions {
   cap: Cap,  // the most that may be released in a day
@@ -27,6 +37,7 @@ data StatusOptions {
 }
 
 Payout is cli.Cli { command as "COMMAND" }
+WatchOptions is cli.Cli { cap as "--cap AMOUNT", gather as "--gather DURATION" }
 RoundOptions is cli.Cli { cap as "--cap AMOUNT" }
 StatusOptions is cli.Cli
 
@@ -35,6 +46,17 @@ fn open_office(top: Path, daily_cap: Cap) -> Office {
   Office.open(top, daily_cap, local_zone) catch error.Error { cause: :busy, .. } {
     fail error.other("another payout is releasing from {top.display()}")
   }
+}
+
+fn watch(top: Path, options: WatchOptions) {
+  var opened = open_office(top, options.cap)
+
+  // A round that takes longer than this to finish is killed, and the next run finishes it.
+  (_, received) = sockets.until_signal([:int, :term], 30s, () => {
+    watcher.run(edit opened, top, options.gather)
+  })
+
+  if received is some(signal) { Signals.exit_with_signal(signal) }
 }
 
 fn change_cap(top: Path, cap: Cap) {
@@ -53,6 +75,7 @@ fn print_status(top: Path, shows_all: Bool) {
 
 fn run(command: Command) {
   match command {
+    :watch(folder, options) => watch(folder.path(), options)
     :round(folder, options) => {
       var opened = open_office(folder.path(), options.cap)
       if opened.run_round().stuck > 0 { fail error.other("some files couldn't be picked up") }

@@ -4,6 +4,7 @@ import io
 import logging
 import time { Date }
 import zone { Zone }
+import ./arrivals { Arrivals }
 import ./cap_request
 import ./intake
 import ./journal { Journal }
@@ -27,10 +28,16 @@ pub fn Office.open(top: Path, daily_cap: Cap, take local_zone: Zone) -> Office {
 
 pub fn Office.today(self) -> Date { @zone.to_local(Clock.now()).date }
 
-pub fn Office.run_round(edit self) -> spool.Leftovers {
+pub fn Office.time_left_today(self) -> Duration {
+  now = Clock.now()
+  tomorrow = @zone.to_local(now).date.plus_days(1) else panic("the clock is at the end of time")
+  @zone.start_of_day(tomorrow) - now
+}
+
+pub fn Office.run_round(edit self, seen: Arrivals = Arrivals.new()) -> spool.Leftovers {
   @deliver()  // An earlier run may have been cut short.
 
-  leftovers = spool.pick_up(@folder, @journal.ledger.last_arrival)
+  leftovers = spool.pick_up(@folder, @journal.ledger.last_arrival, seen)
   files = intake.list(@folder)
   batch = intake.read_batch(@folder, files, @journal.ledger)
 

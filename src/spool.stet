@@ -7,6 +7,7 @@ import file_details
 import io
 import logging
 import unix
+import ./arrivals { Arrivals }
 import ./intake
 
 // How many files or folders were left for a later round: those that are still being written, and
@@ -29,7 +30,7 @@ const plan_path = "intake/.moves"
 const time_to_finish = 1m
 
 // Writers give a file or a folder such a name until it's complete.
-fn is_hidden(path: Str) -> Bool { path.starts_with(".") or path.contains("/.") }
+pub fn is_hidden(path: Str) -> Bool { path.starts_with(".") or path.contains("/.") }
 
 fn priority_of(path: Str) -> Int? {
   (folder, some(_)) = path.cut('/') else return none
@@ -75,12 +76,17 @@ fn is_finished(office: io.Folder, file: Found) -> Bool {
   not is_recent or intake.read_instruction(office, path) is :valid(_)
 }
 
-fn plan_moves(office: io.Folder, last_arrival: Int, edit leftovers: Leftovers) -> Plan {
+fn plan_moves(
+  office: io.Folder,
+  last_arrival: Int,
+  seen: Arrivals,
+  edit leftovers: Leftovers,
+) -> Plan {
   var moves = List<Move>()
 
   // A writer can set a file's modification time, but not its change time, which a rename sets too.
-  files =
-    find_files(office, edit leftovers).sorted_by(file => (file.metadata.changed, file.path[..]))
+  files = find_files(office, edit leftovers)
+    .sorted_by(file => (seen.place_of(file.path), file.metadata.changed, file.path[..]))
   for file in files {
     can_move = is_finished(office, file) catch e {
       leftovers.add_stuck(e)
@@ -132,7 +138,11 @@ fn carry_out(office: io.Folder, plan: Plan, edit leftovers: Leftovers) {
 
 // Moves the finished files to intake/, and numbers them in order of arrival. `last_journaled` is
 // the highest number in the journal.
-pub fn pick_up(office: io.Folder, last_journaled: Int) -> Leftovers {
+pub fn pick_up(
+  office: io.Folder,
+  last_journaled: Int,
+  seen: Arrivals = Arrivals.new(),
+) -> Leftovers {
   var leftovers = Leftovers {}
   if office.exists(plan_path) {
     saved =
@@ -142,7 +152,7 @@ pub fn pick_up(office: io.Folder, last_journaled: Int) -> Leftovers {
 
   // A crash may have left files in intake/ that the journal doesn't know yet.
   last_arrival = max(last_journaled, intake.list(office).last()?.arrival else 0)
-  plan = plan_moves(office, last_arrival, edit leftovers)
+  plan = plan_moves(office, last_arrival, seen, edit leftovers)
   if not plan.moves.is_empty() {
     office.save(plan_path, bytes.encode(plan))
     carry_out(office, plan, edit leftovers)

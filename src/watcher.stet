@@ -1,0 +1,72 @@
+// Runs a round at the start, soon after a file arrives, when the cap changes and when the day does.
+import error
+import file_watch { TreeWatch }
+import system
+import tasks
+import time { Date }
+import unix
+import ./arrivals { Arrivals }
+import ./cap_request
+import ./office { Office }
+import ./spool
+
+// How soon a file that a round had to leave is tried again, and a jump of the clock is noticed.
+const check_interval = 1m
+
+// What's known of the round that comes next.
+type NextRound { gather: Duration, arrivals: Arrivals = Arrivals.new(), due: MonotonicTime? = none }
+
+fn NextRound.start_within(edit self, delay: Duration) {
+  latest = Clock.monotonic() + delay
+  @due = min(@due else latest, latest)
+}
+
+fn NextRound.note(edit self, change: unix.Change) {
+  path = system.decode_file_name(change.name)
+  match change.kind {
+    // A hard link is only reported as created.
+    :created | :closed_after_write | :moved_here => {
+      if path == cap_request.file_name {
+        @start_within(0s)
+      } else if path.strip_prefix("spool/") is some(below) and not spool.is_hidden(below) {
+        @arrivals.add(below, change.was_listed)
+        @start_within(@gather)
+      }
+    }
+    :events_lost => {
+      @arrivals.add_gap()
+      @start_within(@gather)
+    }
+    :unreadable => @start_within(@gather)  // The round reports it.
+    :watch_ended => fail error.other("the office's folder was moved or removed")
+    :written | :metadata_changed | :moved_away | :removed => {}
+  }
+}
+
+// Returns when the round is due, `day` is over or the task is canceled.
+fn NextRound.wait(edit self, edit tree: TreeWatch, office: Office, day: Date) {
+  while not tasks.is_canceled() and office.today() == day {
+    var limit = min(office.time_left_today(), check_interval)
+    if @due is some(due) {
+      now = Clock.monotonic()
+      if due <= now { return }
+      limit = min(limit, due - now)
+    }
+
+    for change in tasks.limit_waits(limit, () => tree.next()) else [] { @note(change) }
+  }
+}
+
+// Runs until the task is canceled. A round that has begun is finished first.
+pub fn run(edit office: Office, top: Path, gather: Duration) {
+  // The watch begins before the first round, so that no file can arrive unseen between the two.
+  var tree = file_watch.watch_tree(top, ["/intake", "/journal", "/outbox", "/rejected", "/staging"])
+  var next = NextRound { gather }
+  while not tasks.is_canceled() {
+    day = office.today()
+    leftovers = tasks.uncanceled(forever, () => office.run_round(next.arrivals))
+    next = NextRound { gather }
+    if leftovers != spool.Leftovers {} { next.start_within(check_interval) }
+    next.wait(edit tree, office, day)
+  }
+}
