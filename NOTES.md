@@ -5,6 +5,9 @@
   picks it up. That same round releases, holds or rejects it, so there's no fourth, waiting state.
 - **What makes two files the same payment?** We take it to be an `id` inside the file, and not the
   file's name, so that an upstream system can safely send a file again.
+- **Which day does a release belong to, if a crash keeps it from the outbox until after midnight?**
+  It's made once it's journaled, so it stays its own day's, and no later cap takes it back. But the
+  bank pays it on the day that it goes out, so it also takes up that day's room.
 
 ## Rules that must always hold
 1. We never send out more in a day than that day's cap, as it stood at each release.

@@ -55,3 +55,25 @@ test "whatever fails, each payment is paid once, in its turn, and no hold is for
     expect names_in("rejected") == ["000000000006-1-bad"]
   })
 }
+
+test "releases that a crash delays until the next day take up that day's room" {
+  set_time_limit(120s)
+  with_tool(() => {
+    _ = round()
+    send("1", "a", "60")
+    send("1", "b", "40")
+    main_host().run_function(() => io.sync_tree("office") catch e { panic("{e}") })
+    _ = simulate(only: [:crash], () => run_command("round office --cap 100"))
+    first_day = collect()
+
+    // Just one of these fits beside what's left over from the first day.
+    move_clock(day)
+    for (id, amount) in [("c", "100"), ("d", "60")] { send("2", id, amount) }
+    _ = round()
+    expect collect() == match first_day.size {
+      0 => ["a", "b"]
+      1 => ["b", "d"]
+      else => ["c"]
+    }
+  })
+}

@@ -6,7 +6,7 @@ with Fs, Disk, FileInfo, FileControl = FakeDisk.new(), Log = FakeLog.new()
 
 fn first_day() -> Journal {
   var journal = Journal.open("journal")
-  journal.add(:day_opened(march(1)))
+  journal.add(:day_opened(march(1), 0))
   journal.add(:daily_cap_set(100))
   journal.add(:released(payment_of("a", 60)))
   journal.add(:held(payment_of("b", 50)))

@@ -10,7 +10,8 @@ pub type Cap = Money where it >= 0, "can't be negative"
 pub data Rejection { file_name: Text, arrival: Int, reason: Text }
 
 pub type Event =
-  | day_opened(Date)
+  // `late` is what an earlier day released, but hadn't got to the outbox when this one began.
+  | day_opened(Date, late: Cap)
   | daily_cap_set(Cap)
   | cap_changed(Cap)  // An operator has set the cap for the rest of the day.
   | released(Payment)
@@ -28,6 +29,8 @@ pub type Ledger {
   pub readonly daily_cap: Cap = 0,
   pub readonly changed_cap: Cap? = none,
   pub readonly spent: Cap = 0,
+  // The bank pays late releases from this day's funds, so they take up its room too.
+  pub readonly late: Cap = 0,
   // These two are keyed by the payment's id.
   pub readonly held: Map<Text, Payment> = Map(),
   pub readonly released: Map<Text, Release> = Map(),
@@ -54,7 +57,10 @@ pub fn Ledger.cap(self) -> Cap { @changed_cap else @daily_cap }
 
 // A cap may be lowered to less than has been spent, which leaves no room.
 pub fn Ledger.room(self) -> Money {
-  if @spent < @cap() { @cap() - @spent } else { 0 }
+  claim result.units == max(@cap().units - @late.units - @spent.units, 0)
+
+  available = @cap() - @late
+  if @spent < available { available - @spent } else { 0 }
 }
 
 // Returns the instruction that has this id, whether it's held or released.
@@ -90,11 +96,12 @@ pub fn Ledger.apply(edit self, event: Event) -> Bool {
   claim result or identical(self, old self)
 
   match event {
-    :day_opened(day) => {
+    :day_opened(day, late) => {
       if day <= @day { return false }
       @day = day
       @changed_cap = none
       @spent = 0
+      @late = late
     }
     :daily_cap_set(cap) => @daily_cap = cap
     :cap_changed(cap) => @changed_cap = cap

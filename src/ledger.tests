@@ -2,7 +2,7 @@ import ./helpers { march, payment_of }
 
 fn after(events: [Event]) -> Ledger {
   var ledger = Ledger.new()
-  expect ledger.apply(:day_opened(march(1))) and ledger.apply(:daily_cap_set(100))
+  expect ledger.apply(:day_opened(march(1), 0)) and ledger.apply(:daily_cap_set(100))
   for event in events { expect ledger.apply(event) }
   ledger
 }
@@ -14,7 +14,7 @@ test "releases may use up the cap, and not a cent more" {
 }
 
 test "a payment isn't released again, even on another day" {
-  var ledger = after([:released(payment_of("a", 1)), :day_opened(march(2))])
+  var ledger = after([:released(payment_of("a", 1)), :day_opened(march(2), 0)])
   expect not ledger.apply(:released(payment_of("a", 1)))
   expect not ledger.apply(:held(payment_of("a", 500)))
 }
@@ -33,7 +33,7 @@ test "a lower cap leaves earlier releases alone" {
 }
 
 test "a new day has the whole cap, and no day is opened twice" {
-  var ledger = after([:released(payment_of("a", 60)), :day_opened(march(2))])
+  var ledger = after([:released(payment_of("a", 60)), :day_opened(march(2), 0)])
   expect ledger.room() == 100
-  expect not ledger.apply(:day_opened(march(each(1, 2))))
+  expect not ledger.apply(:day_opened(march(each(1, 2)), 0))
 }

@@ -54,6 +54,12 @@ fn Office.decide(edit self, batch: intake.Batch) -> List<Event> {
   _lock = cap_request.lock(@folder)
   today = @today()
   @update_day(today)
+  if today < @journal.ledger.day {
+    logging.warn("the clock has gone back, so the later day goes on", [
+      ("day", "{@journal.ledger.day}"),
+    ])
+  }
+
   if @journal.ledger.daily_cap != @daily_cap { @journal.add(:daily_cap_set(@daily_cap)) }
   request = cap_request.load(@folder)
   if request is some(change) { @change_cap(change, today) }
@@ -75,10 +81,9 @@ fn Office.change_cap(edit self, request: cap_request.Request, today: Date) {
 }
 
 fn Office.update_day(edit self, today: Date) {
-  day = @journal.ledger.day
-  if today > day { @journal.add(:day_opened(today)) }
-  if today < day {
-    logging.warn("the clock has gone back, so the later day goes on", [("day", "{day}")])
+  if today > @journal.ledger.day {
+    late = @journal.ledger.undelivered.filter(release => outbox.is_on_the_way(@folder, release))
+    @journal.add(:day_opened(today, late.sum(release => release.payment.amount())))
   }
 }
 
@@ -94,6 +99,10 @@ fn Office.commit(edit self, take decisions: List<Event>) {
 
 fn Office.deliver(edit self) {
   if @journal.ledger.undelivered.is_empty() { return }
+
+  // If midnight has passed since these releases, the new day is charged before any of them goes.
+  @update_day(@today())
+  @journal.commit()
   outbox.deliver(@folder, @journal.ledger.undelivered)
 
   // A damaged record at the end of the log is taken for a torn write, and dropped. With this one

@@ -11,7 +11,7 @@ fn open_office() -> Office { Office.open("office", 100, Zone.new_utc()) }
 fn with_two_releases() -> Office {
   var office = open_office()
   office.commit([
-    :day_opened(march(1)),
+    :day_opened(march(1), 0),
     :daily_cap_set(100),
     :released(payment_of("a", 60)),
     :released(payment_of("b", 40)),

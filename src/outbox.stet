@@ -67,6 +67,11 @@ pub fn stage(office: io.Folder, releases: [Release]) {
   office.sync("staging")
 }
 
+// Whether a journaled release has yet to appear in the outbox.
+pub fn is_on_the_way(office: io.Folder, release: Release) -> Bool {
+  office.exists(staged_path(release)) or office.exists(hidden_path(release))
+}
+
 // Delivers the files of journaled releases, apart from those that have gone already.
 pub fn deliver(office: io.Folder, releases: [Release]) {
   for release in releases {

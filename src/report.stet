@@ -43,6 +43,10 @@ fn payment_row(state: Str, payment: Payment, note: Str) -> List<Text> {
 // The holds are listed in the order of their turns. With `shows_all`, so is all that's finished.
 pub fn status(ledger: Ledger, request: Request?, shows_all: Bool) -> Text {
   var text = "{ledger.day}: cap {ledger.cap()}, released {ledger.spent}, room {ledger.room()}\n"
+  if ledger.late > 0 {
+    text.add("an earlier day's releases went out late, and took {ledger.late} of the room\n")
+  }
+
   if request is some(change) {
     text.add("a cap of {change.cap} is waiting for the next round\n")
   }

@@ -29,7 +29,12 @@ test "priority comes first, and then arrival" {
 test "yesterday's hold goes ahead of a new arrival, unless that has a better priority" {
   var ledger = Ledger.new()
   hold = payment_of("hold", 60, priority: 2, arrival: 1)
-  events: [Event] = [:day_opened(march(1)), :held(hold), :day_opened(march(2)), :daily_cap_set(100)]
+  events: [Event] = [
+    :day_opened(march(1), 0),
+    :held(hold),
+    :day_opened(march(2), 0),
+    :daily_cap_set(100),
+  ]
   for event in events { expect ledger.apply(event) }
 
   same = payment_of("same", 50, priority: 2, arrival: 2)
