@@ -77,3 +77,35 @@ test "releases that a crash delays until the next day take up that day's room" {
     }
   })
 }
+
+test "whatever fails in the very first round, the next one works" {
+  with_tool(() => {
+    send("1", "a", "1")
+    main_host().run_function(() => io.sync_tree(".") catch e { panic("{e}") })
+    _ = simulate(() => run_command("round office --cap 100"))
+    _ = round()
+    expect paid() == "a"
+  })
+}
+
+test "a journal that's lost, or damaged in its last releases, stops all payments" {
+  with_tool(() => {
+    send("1", "invoice-7", "100")
+    _ = round()
+    expect collect() == ["invoice-7"]
+
+    is_lost = each(true, false)
+    for name in names_in("journal") {
+      path = "office/journal/{name}"
+      saved = scenarios.read_file_bytes(path) else panic("it was just listed")
+      if is_lost {
+        scenarios.remove_file(path)
+      } else {
+        scenarios.write_file(path, saved.replace("invoice-7", "invoice-8"))
+      }
+    }
+
+    send("1", "invoice-7", "100")
+    expect run_command("round office --cap 100").exit_code == 1 and paid() == ""
+  })
+}

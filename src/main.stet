@@ -62,7 +62,7 @@ fn watch(top: Path, options: WatchOptions) {
 fn change_cap(top: Path, cap: Cap) {
   // A cap that was saved in a mistyped folder would seem to be in force.
   folder = io.Folder.open_to_edit(top)
-  if not folder.exists("journal") { fail error.other("no round has ever run in {top.display()}") }
+  if not office.has_journal(folder) { fail error.other("no round has ever run in {top.display()}") }
   cap_request.save(folder, cap)
   Console.print("the cap is {cap} for the rest of the day")
 }

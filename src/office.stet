@@ -1,5 +1,6 @@
 // An office's folder, and the order in which a round changes what's in it. A crash may come between
 // any two steps, and the next round then finishes the work.
+import error
 import io
 import logging
 import time { Date }
@@ -16,8 +17,17 @@ import ./spool
 
 pub unique type Office { folder: io.Folder, journal: Journal, daily_cap: Cap, zone: Zone }
 
+pub fn has_journal(folder: io.Folder) -> Bool {
+  folder.exists("journal") and not folder.list_names("journal").is_empty()
+}
+
 pub fn Office.open(top: Path, daily_cap: Cap, take local_zone: Zone) -> Office {
   folder = io.Folder.open_or_create(top)
+
+  // A new journal would forget the holds, and what has been paid. staging/ is only made after it.
+  if folder.exists("staging") and not has_journal(folder) {
+    fail error.other("{top.display()} has been used before, but its journal is missing")
+  }
 
   // The journal's lock keeps a second copy of the program out, so it comes before any other change.
   opened = Journal.open("{top}/journal")
