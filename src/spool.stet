@@ -26,7 +26,7 @@ Plan is Bytes { is_saved = true }
 
 const plan_path = "intake/.moves"
 
-// How long a file that isn't a whole instruction gets, if Linux won't say whether it's still open.
+// How long a file that isn't a whole instruction gets, if it may still be being written.
 const time_to_finish = 1m
 
 // Writers give a file or a folder such a name until it's complete.
@@ -67,12 +67,15 @@ fn find_files(office: io.Folder, edit leftovers: Leftovers) -> List<Found> {
 
 fn is_finished(office: io.Folder, file: Found) -> Bool {
   if file.metadata.kind is not :file { return true }
+  now = Clock.now()
+  is_recent = now - time_to_finish < file.metadata.changed.moment() < now + time_to_finish
+
+  // A new file has its name a moment before it counts as open.
+  if is_recent and file.metadata.size == 0 { return false }
   path = "spool/{file.path}"
   if office.is_open_for_writing(path) is some(is_open) { return not is_open }
 
   // Linux won't say for another user's file. But no part of an instruction is valid by itself.
-  now = Clock.now()
-  is_recent = now - time_to_finish < file.metadata.changed.moment() < now + time_to_finish
   not is_recent or intake.read_instruction(office, path) is :valid(_)
 }
 

@@ -42,8 +42,19 @@ test "a file with the longest name is picked up" {
 test "a file that's still open is left until it's closed" {
   office = empty_office()
   file = office.open_to_write("spool/1/a")
+  file.add(whole)
   expect pick_up(office, 0) == Leftovers { unfinished: 1 }
   file.close()
+  expect pick_up(office, 0) == Leftovers {} and intake.list(office).size == 1
+}
+
+test "an empty file is left for a minute" {
+  office = empty_office()
+  drop_file(office, "1/a", "")
+  expect pick_up(office, 0) == Leftovers { unfinished: 1 }
+  _ = tasks.sleep(59s)
+  expect pick_up(office, 0) == Leftovers { unfinished: 1 }
+  _ = tasks.sleep(2s)
   expect pick_up(office, 0) == Leftovers {} and intake.list(office).size == 1
 }
 
