@@ -133,9 +133,10 @@ fn carry_out(office: io.Folder, plan: Plan, edit leftovers: Leftovers) {
     emptied.add(move.source.cut_last('/').0)
   }
 
-  // The new names are synced first, so that no file can be left with neither.
+  // The new names are synced first, so that no file can be left with neither. Upstream may have
+  // removed or replaced a folder since the plan was made.
   office.sync("intake")
-  office.sync_all(emptied.keys())
+  office.sync_all(emptied.keys().filter(folder => office.stat(folder)?.kind == :folder))
   office.remove(plan_path)
 }
 

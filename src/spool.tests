@@ -76,3 +76,14 @@ test "a folder that can't be read or emptied doesn't hold up the others" {
   expect pick_up(office, 0) == Leftovers { stuck: 1 }
   expect intake.list(office).map(file => file.priority) == [2]
 }
+
+test "a plan that a crash left is finished first, whatever upstream has done since" {
+  office = empty_office()
+  for path in ["1/bank/a", "02/b"] { drop_file(office, path) }
+  var leftovers = Leftovers {}
+  office.save(plan_path, bytes.encode(plan_moves(office, 0, Arrivals.new(), edit leftovers)))
+  office.remove_tree("spool/1")
+  drop_file(office, "1")
+  expect pick_up(office, 0) == Leftovers {}
+  expect office.list_names("intake") == ["000000000002-2-b", "000000000003-none-1"]
+}
