@@ -81,6 +81,23 @@ pub fn Ledger.apply(edit self, event: Event) -> Bool {
     not (old @released).has(payment.id()) and @released.has(payment.id())
   }
 
+  // A release is recorded as it was asked for, and counts toward the day that it's made on.
+  claim if result and event is :released(payment) {
+    @released.get(payment.id()) is some(release)
+      and release.payment == payment
+      and release.day == @day
+  }
+
+  // A new payment is released if it fits and held if it doesn't, and never the other way around.
+  claim if event is :released(payment) and (old self).find(payment.id()) is none {
+    result == (payment.amount() <= (old self).room())
+  }
+
+  claim if event is :held(payment) and (old self).find(payment.id()) is none {
+    result == (payment.amount() > (old self).room())
+      and result == (@held.get(payment.id()) == payment)
+  }
+
   // A hold lasts until the payment is released.
   claim every id, payment in old @held {
     @held.get(id) == payment or @released.get(id)?.payment == payment
