@@ -7,7 +7,8 @@
   file's name, so that an upstream system can safely send a file again.
 - **Which day does a release belong to, if a crash keeps it from the outbox until after midnight?**
   It's made once it's journaled, so it stays its own day's, and no later cap takes it back. But the
-  bank pays it on the day that it goes out, so it also takes up that day's room.
+  bank pays it on the day that it goes out, so it also takes up that day's room. It goes
+  even if it's more than that day's cap.
 
 ## Rules that must always hold
 1. We never send out more in a day than that day's cap, as it stood at each release.
@@ -17,3 +18,25 @@
 5. Payments take their turns by priority, and then by arrival, so yesterday's holds go ahead of
    today's arrivals of the same priority.
 6. A payment reaches the outbox only after the journal has its release on disk.
+
+## Other rules
+- A file that repeats an earlier payment's instruction is logged and removed. The payment keeps its
+  state, its priority and its place. A file with the same id and any other difference is rejected.
+- A rejected file doesn't use up its id, so it can be corrected and sent again.
+- A file is also rejected if it has an unknown or repeated field, is outside a numbered folder, may
+  not be read, isn't a regular file, or is over 1 MiB. Links are never followed.
+- A file arrives when it's closed, or moved or linked in. Files that no watch saw arrive go by their
+  change time, and then by their path.
+- A file that's open for writing waits. An empty file gets a minute before it's rejected, and so
+  does a malformed one of another user's, since Linux won't say whether that's still open.
+- A file or a folder that's out of reach is logged and left, and the round goes on. `watch` tries it
+  again every minute, and `round` exits with 1.
+- The day is the date in the time zone of `watch` or `round`. If the clock goes back, or had jumped
+  ahead, the latest day seen goes on until the clock passes it. `cap` can give it more room.
+- Unused room doesn't carry over. A payment that's larger than the cap is held until a cap fits it.
+- `cap` works whether or not `watch` is running. Once it returns, no release is made under the
+  earlier cap. If no round runs for the rest of that day, the change lapses.
+- A restart with another `--cap` takes effect at once, unless an operator has set that day's cap.
+- Only one `watch` or `round` runs in an office at a time. `status` shows it as of the last round.
+- Nothing is released if the journal is missing or damaged, or if cap.json is damaged.
+- Ids are remembered for good, so the journal and the program's memory grow with each payment.
