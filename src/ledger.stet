@@ -46,6 +46,12 @@ pub type Ledger {
   // No payment is both held and released.
   claim every id, _ in @held { not @released.has(id) }
   claim every id, payment in @held { payment.instruction.id == id }
+  claim every id, release in @released { release.payment.instruction.id == id }
+  // The releases are numbered 1, 2, 3 and so on, so no two share a file in the outbox.
+  claim every i, release in @released.values() { release.number == i + 1 }
+  // What's still to be delivered is the latest of them, each once and in order.
+  claim @undelivered.size <= @released.size
+    and @undelivered == @released.values()[@released.size - @undelivered.size..]
 
 spec fn cents_on(day: Date, release: Release) -> Int {
   if release.day == day { release.payment.instruction.amount.units } else { 0 }
@@ -61,6 +67,16 @@ pub fn Ledger.room(self) -> Money {
 
   available = @cap() - @late
   if @spent < available { available - @spent } else { 0 }
+}
+
+// The outbox is never asked for a payment that wasn't released, or for one id or number twice.
+pub proof fn undelivered_are_distinct_releases(ledger: Ledger) {
+  claim every release in ledger.undelivered { ledger.released.get(release.payment.id()) == release }
+  claim every j, later in ledger.undelivered {
+    every earlier in ledger.undelivered[..j] {
+      earlier.number < later.number and earlier.payment.id() != later.payment.id()
+    }
+  }
 }
 
 // Returns the instruction that has this id, whether it's held or released.
@@ -107,6 +123,15 @@ pub fn Ledger.apply(edit self, event: Event) -> Bool {
   claim if event is :cap_changed(cap) { result and @cap() == cap }
   claim if @day == old @day and event is not :cap_changed(_) { @changed_cap == old @changed_cap }
   claim if @day != old @day { @cap() == old @daily_cap }
+
+  // A release waits for the outbox from when it's made until a delivery, and never again.
+  claim match event {
+    :released(payment) if result => {
+      @undelivered == old @undelivered + [Release { number: @released.size, day: @day, payment }]
+    }
+    :delivered => result and @undelivered.is_empty()
+    else => @undelivered == old @undelivered
+  }
 
   // A day that has ended never gets its room back.
   claim @day >= old @day

@@ -37,3 +37,15 @@ test "a new day has the whole cap, and no day is opened twice" {
   expect ledger.room() == 100
   expect not ledger.apply(:day_opened(march(each(1, 2)), 0))
 }
+
+test "a release waits for the outbox until a delivery, and the numbers go on from day to day" {
+  var ledger = after([
+    :released(payment_of("a", 1)),
+    :delivered,
+    :released(payment_of("b", 1)),
+    :day_opened(march(2), 1),
+    :released(payment_of("c", 1)),
+  ])
+  expect ledger.undelivered.map(each => "{each.number} {each.payment.id()}") == ["2 b", "3 c"]
+  expect ledger.apply(:delivered) and ledger.undelivered.is_empty()
+}
