@@ -47,6 +47,10 @@ pub type Ledger {
   claim every id, _ in @held { not @released.has(id) }
   claim every id, payment in @held { payment.instruction.id == id }
   claim every id, release in @released { release.payment.instruction.id == id }
+  claim every name, rejection in @rejected { rejection.file_name == name }
+  // A file that's numbered after `last_arrival` goes behind every hold of its priority.
+  claim every _, payment in @held { payment.arrival <= @last_arrival }
+  claim every _, rejection in @rejected { rejection.arrival <= @last_arrival }
   // The releases are numbered 1, 2, 3 and so on, so no two share a file in the outbox.
   claim every i, release in @released.values() { release.number == i + 1 }
   // What's still to be delivered is the latest of them, each once and in order.
@@ -59,7 +63,11 @@ spec fn cents_on(day: Date, release: Release) -> Int {
 
 pub fn Ledger.new() -> Ledger { Ledger {} }
 
-pub fn Ledger.cap(self) -> Cap { @changed_cap else @daily_cap }
+pub fn Ledger.cap(self) -> Cap {
+  claim if @changed_cap is some(changed) { result == changed } else { result == @daily_cap }
+
+  @changed_cap else @daily_cap
+}
 
 // A cap may be lowered to less than has been spent, which leaves no room.
 pub fn Ledger.room(self) -> Money {
@@ -81,14 +89,38 @@ pub proof fn undelivered_are_distinct_releases(ledger: Ledger) {
 
 // Returns the instruction that has this id, whether it's held or released.
 pub fn Ledger.find(self, id: Str) -> read Instruction? {
+  claim (result is none) == @is_new(id)
+
   @held.get(id)?.instruction else @released.get(id)?.payment.instruction
+}
+
+pub spec fn Ledger.is_new(self, id: Str) -> Bool { not @held.has(id) and not @released.has(id) }
+
+// Whether an event keeps the rules.
+pub spec fn Ledger.accepts(self, event: Event) -> Bool {
+  match event {
+    :day_opened(day, _) => day > @day
+    :released(payment) => {
+      payment.amount() <= @room() and (@is_new(payment.id()) or @held.get(payment.id()) == payment)
+    }
+    :held(payment) => payment.amount() > @room() and @is_new(payment.id())
+    :rejected(rejection) => not @rejected.has(rejection.file_name)
+    :daily_cap_set(_) | :cap_changed(_) | :delivered => true
+  }
 }
 
 // Returns false, and changes nothing, if the event would break a rule.
 pub fn Ledger.apply(edit self, event: Event) -> Bool {
+  claim result == (old self).accepts(event)
+
   // After a release, the sum of the day's releases is within the cap.
   claim if @released.size != (old @released).size {
     @released.values().sum(release => cents_on(@day, release)) <= (old self).cap().units
+  }
+
+  // So is that sum with what the bank pays late from the same day's funds.
+  claim if @released.size != (old @released).size {
+    @spent.units + @late.units <= (old self).cap().units
   }
 
   // A release is final, and there's never a second one of the same id.
@@ -119,10 +151,41 @@ pub fn Ledger.apply(edit self, event: Event) -> Bool {
     @held.get(id) == payment or @released.get(id)?.payment == payment
   }
 
+  // A hold is released once it fits.
+  claim if event is :released(payment) and (old @held).get(payment.id()) == payment {
+    result == (payment.amount() <= (old self).room())
+  }
+
+  // A rejection is recorded as it was asked for, and lasts.
+  claim if result and event is :rejected(rejection) {
+    @rejected.get(rejection.file_name) == rejection
+  }
+
+  claim every name, rejection in old @rejected { @rejected.get(name) == rejection }
+
+  // Nothing gets a state but by its own event.
+  claim every id, release in @released {
+    (old @released).has(id) or event == :released(release.payment)
+  }
+
+  claim every id, payment in @held { (old @held).has(id) or event == :held(payment) }
+  claim every name, rejection in @rejected {
+    (old @rejected).has(name) or event == :rejected(rejection)
+  }
+
+  // The day, its late releases and the daily cap each change only by their own event.
+  claim if result and event is :day_opened(day, late) {
+    @day == day and @late == late and @spent == 0
+  } else {
+    @day == old @day and @late == old @late
+  }
+
+  claim @daily_cap == if event is :daily_cap_set(cap) { cap } else { old @daily_cap }
+
   // An operator's cap is in force at once, and until it's changed again or the day ends.
   claim if event is :cap_changed(cap) { result and @cap() == cap }
   claim if @day == old @day and event is not :cap_changed(_) { @changed_cap == old @changed_cap }
-  claim if @day != old @day { @cap() == old @daily_cap }
+  claim if @day != old @day { @changed_cap is none and @cap() == old @daily_cap }
 
   // A release waits for the outbox from when it's made until a delivery, and never again.
   claim match event {

@@ -49,3 +49,16 @@ test "a release waits for the outbox until a delivery, and the numbers go on fro
   expect ledger.undelivered.map(each => "{each.number} {each.payment.id()}") == ["2 b", "3 c"]
   expect ledger.apply(:delivered) and ledger.undelivered.is_empty()
 }
+
+test "late releases take up the room of the day that they go out on, and of no other" {
+  var ledger = after([:day_opened(march(2), 60), :cap_changed(70), :delivered])
+  expect ledger.room() == 10 and not ledger.apply(:released(payment_of("a", 10.01)))
+  expect ledger.apply(:day_opened(march(3), 0)) and ledger.room() == 100
+}
+
+test "a file is rejected once, and keeps its first reason" {
+  rejection = Rejection { file_name: "1-1-x", arrival: 1, reason: "first" }
+  var ledger = after([:rejected(rejection), :day_opened(march(2), 0)])
+  expect not ledger.apply(:rejected(Rejection { ..rejection, reason: "second" }))
+  expect ledger.rejected.values() == [rejection]
+}
