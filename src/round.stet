@@ -17,7 +17,9 @@ spec fn cents_released(turns: [Turn]) -> Int {
 pub fn plan(payments: [Payment], room: Money) -> List<Turn> {
   // Each payment gets one turn, by priority and then by arrival.
   claim is_permutation(result.map(turn => turn.payment), payments)
-  claim every i in 1..result.size { goes_before(result[i - 1].payment, result[i].payment) }
+  claim every j in 0..result.size {
+    every i in 0..j { goes_before(result[i].payment, result[j].payment) }
+  }
 
   // A payment is held exactly if it's more than the room that the earlier turns left.
   claim every i, turn in result {
@@ -43,11 +45,118 @@ pub fn plan(payments: [Payment], room: Money) -> List<Turn> {
   turns
 }
 
-// Returns the events of a round among the held payments and `arrivals`, whose ids have to be new.
+// The arrivals' ids differ from each other, and from all that the ledger has.
+pub spec fn are_new(arrivals: [Payment], ledger: Ledger) -> Bool {
+  arrivals.all_distinct(each => each.instruction.id)
+    and every each in arrivals { ledger.is_new(each.instruction.id) }
+}
+
+spec fn is_about(event: Event, ledger: Ledger, arrivals: [Payment]) -> Bool {
+  match event {
+    :released(payment) => arrivals.has(payment) or ledger.held.get(payment.id()) == payment
+    :held(payment) => arrivals.has(payment)
+    else => false
+  }
+}
+
+spec fn goes_ahead(event: Event, other: Payment) -> Bool {
+  event is :released(payment) | :held(payment) and goes_before(payment, other)
+}
+
+spec fn cents_of(event: Event) -> Int {
+  if event is :released(payment) { payment.instruction.amount.units } else { 0 }
+}
+
+spec fn cents_ahead_of(payment: Payment, events: [Event]) -> Int {
+  events.sum(event => if goes_ahead(event, payment) { cents_of(event) } else { 0 })
+}
+
+spec fn id_of(event: Event) -> Text? {
+  if event is :released(payment) | :held(payment) { payment.instruction.id } else { none }
+}
+
+spec fn are_in_order(events: [Event]) -> Bool {
+  every j, event in events {
+    event is :released(payment) | :held(payment)
+      and every i in 0..j { goes_ahead(events[i], payment) }
+  }
+}
+
+spec fn release_what_fits(events: [Event], room: Int) -> Bool {
+  every i, event in events {
+    event is :released(payment) | :held(payment)
+      and (event is :released(_))
+        == (payment.instruction.amount.units <= room - events[..i].sum(cents_of))
+  }
+}
+
+// Returns the events of a round among the held payments and `arrivals`.
 // A payment that stays held needs no event.
 pub fn decide(ledger: Ledger, arrivals: [Payment]) -> List<Event> {
+  spec room = ledger.room().units
+
+  // Every event is about a hold or an arrival, and no two are about the same one.
+  claim every event in result { is_about(event, ledger, arrivals) }
+  claim if are_new(arrivals, ledger) { result.all_distinct(id_of) }
+
+  // They come by priority, and then by arrival.
+  claim are_in_order(result)
+
+  // Each is a release exactly if it fits in what the earlier ones left of the ledger's room.
+  claim release_what_fits(result, room)
+
+  // Every arrival is released or held.
+  claim if are_new(arrivals, ledger) {
+    every payment in arrivals { result.has(:released(payment)) or result.has(:held(payment)) }
+  }
+
+  // Every hold is released, unless it's more than the room that those ahead of it left.
+  claim every _, payment in ledger.held {
+    result.has(:released(payment))
+      or payment.amount().units > room - cents_ahead_of(payment, result)
+  }
+
+  waiting = ledger.held.values() + arrivals
+  turns = plan(waiting, ledger.room())
+  proof permutation_has_same_items(turns.map(turn => turn.payment), waiting)
+  proof permutation_distinct(turns.map(turn => turn.payment), waiting, each => each.instruction.id)
+  prove if are_new(arrivals, ledger) { waiting.all_distinct(each => each.instruction.id) }
+  prove if are_new(arrivals, ledger) { turns.all_distinct(turn => turn.payment.instruction.id) }
+  prove every payment in waiting {
+    any turn in turns { turn.payment == payment }
+  }
+
+  prove every turn in turns {
+    arrivals.has(turn.payment) or ledger.held.get(turn.payment.id()) == turn.payment
+  }
+
   var events = List<Event>()
-  for turn in plan(ledger.held.values() + arrivals, ledger.room()) {
+  for at, turn in turns {
+    invariant events.sum(cents_of) == cents_released(turns[..at])
+    invariant every event in events { is_about(event, ledger, arrivals) }
+    invariant every event in events {
+      every j in at..turns.size { goes_ahead(event, turns[j].payment) }
+    }
+
+    invariant if are_new(arrivals, ledger) {
+      every event in events {
+        every j in at..turns.size { id_of(event) != turns[j].payment.instruction.id }
+      }
+    }
+
+    invariant if are_new(arrivals, ledger) { events.all_distinct(id_of) }
+    invariant are_in_order(events)
+    invariant release_what_fits(events, room)
+    invariant every i in 0..at {
+      events.has(:released(turns[i].payment))
+        or if ledger.held.has(turns[i].payment.id()) {
+          turns[i].payment.amount().units > room - cents_ahead_of(turns[i].payment, events)
+        } else {
+          events.has(:held(turns[i].payment))
+        }
+    }
+
+    prove cents_ahead_of(turn.payment, events) == events.sum(cents_of)
     if turn.is_released {
       events.push(:released(turn.payment))
     } else if not ledger.held.has(turn.payment.id()) {

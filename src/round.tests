@@ -42,3 +42,15 @@ test "yesterday's hold goes ahead of a new arrival, unless that has a better pri
   urgent = payment_of("urgent", 50, priority: 1, arrival: 2)
   expect decide(ledger, [urgent]) == [:released(urgent)]
 }
+
+test "a hold's turn comes before a later arrival's, in the room that late releases leave" {
+  var ledger = Ledger.new()
+  large = payment_of("large", 70.01, arrival: 1)
+  small = payment_of("small", 40, arrival: 2)
+  events: [Event] = [:held(small), :held(large), :day_opened(march(1), 30), :daily_cap_set(100)]
+  for event in events { expect ledger.apply(event) }
+
+  over = payment_of("over", 30.01, arrival: 3)
+  exact = payment_of("exact", 30, arrival: 4)
+  expect decide(ledger, [exact, over]) == [:released(small), :held(over), :released(exact)]
+}
