@@ -47,19 +47,52 @@ pub fn read_instruction(office: io.Folder, path: Str) -> Contents {
 }
 
 // What a round makes of the files.
-pub data Batch {
+pub type Batch {
   // The new payments, by id.
-  arrivals: Map<Text, Payment> = Map(),
-  rejections: List<Rejection> = [],
+  pub readonly arrivals: Map<Text, Payment> = Map(),
+  // This is keyed by the file's name.
+  pub readonly rejections: Map<Text, Rejection> = Map(),
   // The ids of files that say just what an earlier one did. Such a file is that same payment.
-  repeats: List<Text> = [],
+  pub readonly repeats: List<Text> = [],
+}
+  claim every id, payment in @arrivals { payment.instruction.id == id }
+  claim every name, rejection in @rejections { rejection.file_name == name }
+
+// Nothing in the batch has a state yet.
+pub spec fn Batch.is_new_to(self, ledger: Ledger) -> Bool {
+  (every id, _ in @arrivals { ledger.is_new(id) })
+    and every name, _ in @rejections { not ledger.rejected.has(name) }
+}
+
+// A payment that's held, released or newly arrived has just this instruction.
+spec fn Batch.knows(self, instruction: Instruction, ledger: Ledger) -> Bool {
+  id = instruction.id
+  ledger.held.get(id)?.instruction == instruction
+    or ledger.released.get(id)?.payment.instruction == instruction
+    or (ledger.is_new(id) and @arrivals.get(id)?.instruction == instruction)
 }
 
 fn Batch.reject(edit self, file: File, reason: Str) {
-  @rejections.push(Rejection { file_name: file.name, arrival: file.arrival, reason })
+  @rejections[file.name] = Rejection { file_name: file.name, arrival: file.arrival, reason }
 }
 
 fn Batch.add(edit self, ledger: Ledger, file: File, instruction: Instruction) {
+  spec id = instruction.id
+  spec is_free = ledger.is_new(id) and not (old @arrivals).has(id)
+
+  // The file is a new payment, a repeat or a rejection, and only one of those.
+  claim if file.priority is some(priority) and is_free {
+    @arrivals.get(id) == Payment { instruction, priority, arrival: file.arrival }
+      and identical(self, Batch { ..old self, arrivals: @arrivals })
+  } else if file.priority is not none and (old self).knows(instruction, ledger) {
+    identical(self, Batch { ..old self, repeats: @repeats }) and @repeats == old @repeats + [id]
+  } else {
+    @rejections.has(file.name) and identical(self, Batch { ..old self, rejections: @rejections })
+  }
+
+  // An id stays with its first file.
+  claim every earlier, payment in old @arrivals { @arrivals.get(earlier) == payment }
+
   priority = file.priority else return @reject(file, "it isn't in a priority's folder")
   match ledger.find(instruction.id) else @arrivals.get(instruction.id)?.instruction {
     none => @arrivals[instruction.id] = Payment { instruction, priority, arrival: file.arrival }
@@ -68,11 +101,34 @@ fn Batch.add(edit self, ledger: Ledger, file: File, instruction: Instruction) {
   }
 }
 
+// The file is rejected, or what it was read to say is a known payment.
+spec fn Batch.covers(self, file: File, ledger: Ledger) -> Bool {
+  ledger.rejected.has(file.name)
+    or @rejections.has(file.name)
+    or any read_file(_, source) returned :valid(instruction) {
+      source == file and @knows(instruction, ledger)
+    }
+}
+
+fn read_file(office: io.Folder, file: File) -> Contents {
+  read_instruction(office, "intake/{file.name}")
+}
+
 pub fn read_batch(office: io.Folder, files: [File], ledger: Ledger) -> Batch {
+  claim if succeeds { result.is_new_to(ledger) }
+
+  // No file is passed over, since `clear` is going to remove it.
+  claim if succeeds {
+    every file in files { result.covers(file, ledger) }
+  }
+
   var batch = Batch {}
-  for file in files {
+  for at, file in files {
+    invariant batch.is_new_to(ledger)
+    invariant every done in files[..at] { batch.covers(done, ledger) }
+
     if ledger.rejected.has(file.name) { continue }  // A crash came before it was cleared away.
-    match read_instruction(office, "intake/{file.name}") {
+    match read_file(office, file) {
       :valid(instruction) => batch.add(ledger, file, instruction)
       :malformed(reason) => batch.reject(file, reason)
     }

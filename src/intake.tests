@@ -14,7 +14,7 @@ fn office_with(files: [(Str, Str)]) -> io.Folder {
   office
 }
 
-fn reasons(batch: Batch) -> List<Text> { batch.rejections.map(rejection => rejection.reason) }
+fn reasons(batch: Batch) -> List<Text> { batch.rejections.map((_, rejection) => rejection.reason) }
 
 test "an id belongs to its first file, and a later one is a repeat or is rejected" {
   office = office_with([("1-2-x", ten), ("2-1-y", ten), ("3-2-z", eleven)])

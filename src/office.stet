@@ -74,7 +74,7 @@ fn Office.decide(edit self, batch: intake.Batch) -> List<Event> {
   request = cap_request.load(@folder)
   if request is some(change) { @change_cap(change, today) }
 
-  decisions = batch.rejections.map(rejection => Event.rejected(rejection))
+  decisions = batch.rejections.values().map(rejection => Event.rejected(rejection))
     + round.decide(@journal.ledger, batch.arrivals.values())
   @commit(decisions)
   if request is not none { cap_request.remove(@folder) }
