@@ -1,7 +1,7 @@
 // The ledger, kept on disk as a log of its events.
 import bytes { Bytes }
 import server/wal
-import ./ledger { Event, Ledger }
+import ./ledger { Event, Ledger, Rejection }
 
 // The events of one commit. A crash keeps all of them or none.
 data Record { events: List<Event> }
@@ -52,8 +52,47 @@ pub fn Journal.open(folder: Path) -> Journal {
 
 // Changes the ledger at once, and the disk at the next `commit`.
 pub fn Journal.add(edit self, take event: Event) {
+  proved require @ledger.accepts(event)
+
   if not @ledger.apply(event) { panic("an event would break the ledger's rules") }
   @uncommitted.push(event)
+}
+
+// Adds a round's rejections, which are keyed by the file's name.
+pub fn Journal.add_rejections(edit self, rejections: Map<Text, Rejection>) {
+  proved require every name, rejection in rejections {
+    rejection.file_name == name and not @ledger.rejected.has(name)
+  }
+
+  claim every name, _ in rejections { @ledger.rejected.has(name) }
+  claim identical(@ledger.held, (old @ledger).held)
+    and identical(@ledger.released, (old @ledger).released)
+
+  for _, rejection in rejections {
+    invariant every name, _ in rejections { @ledger.rejected.has(name) == not _rest.has(name) }
+
+    @add(:rejected(rejection))
+  }
+}
+
+// Adds a round's releases and holds.
+pub fn Journal.add_in_turn(edit self, events: [Event]) {
+  proved require @ledger.accepts_in_turn(events)
+
+  claim @ledger.follows(old @ledger, events)
+
+  spec first = @ledger
+  for at, event in events {
+    invariant @ledger.follows(first, events[..at])
+    invariant every i in at..events.size {
+      if events[i] is :released(payment) | :held(payment) {
+        @ledger.held.get(payment.id()) == first.held.get(payment.id())
+          and @ledger.released.has(payment.id()) == first.released.has(payment.id())
+      }
+    }
+
+    @add(event)
+  }
 }
 
 // Returns once the added events are on disk. After a failure the ledger is ahead of the disk, so

@@ -109,6 +109,47 @@ pub spec fn Ledger.accepts(self, event: Event) -> Bool {
   }
 }
 
+pub spec fn cents_of(event: Event) -> Int {
+  if event is :released(payment) { payment.instruction.amount.units } else { 0 }
+}
+
+pub spec fn id_of(event: Event) -> Text? {
+  if event is :released(payment) | :held(payment) { payment.instruction.id } else { none }
+}
+
+// Whether each of these releases and holds keeps the rules, once those before it are applied.
+pub spec fn Ledger.accepts_in_turn(self, events: [Event]) -> Bool {
+  events.all_distinct(id_of) and every i, event in events {
+    left = @room().units - events[..i].sum(cents_of)
+    match event {
+      :released(payment) => {
+        payment.amount().units <= left
+          and (@is_new(payment.id()) or @held.get(payment.id()) == payment)
+      }
+      :held(payment) => payment.amount().units > left and @is_new(payment.id())
+      else => false
+    }
+  }
+}
+
+// The payment is held or released, just as it's given here.
+pub spec fn Ledger.has(self, payment: Payment) -> Bool {
+  @held.get(payment.id()) == payment or @released.get(payment.id())?.payment == payment
+}
+
+// What these releases and holds make of the ledger `earlier`.
+pub spec fn Ledger.follows(self, earlier: Ledger, events: [Event]) -> Bool {
+  @room().units == earlier.room().units - events.sum(cents_of)
+    and identical(@rejected, earlier.rejected)
+    and (every event in events {
+      event is :released(payment) | :held(payment) and @has(payment)
+    })
+    and every id, payment in @held {
+      not events.has(:released(payment))
+        and (earlier.held.get(id) == payment or events.has(:held(payment)))
+    }
+}
+
 // Returns false, and changes nothing, if the event would break a rule.
 pub fn Ledger.apply(edit self, event: Event) -> Bool {
   claim result == (old self).accepts(event)

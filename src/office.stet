@@ -52,15 +52,31 @@ pub fn Office.run_round(edit self, seen: Arrivals = Arrivals.new()) -> spool.Lef
   batch = intake.read_batch(@folder, files, @journal.ledger)
 
   decisions = @decide(batch)
-  report.log_round(decisions, batch.repeats, @journal.ledger)
+  report.log_round(batch, decisions, @journal.ledger)
 
   @deliver()
   intake.clear(@folder, files, @journal.ledger)
   leftovers
 }
 
-// Decides the round under the cap as it now stands, and journals that.
+// Decides the round under the cap as it now stands, and journals that. Returns its releases and
+// holds.
 fn Office.decide(edit self, batch: intake.Batch) -> List<Event> {
+  proved require batch.is_new_to(@journal.ledger)
+
+  // Everything in the batch now has its state, and no payment waits that there's room for.
+  claim if succeeds {
+    every _, payment in batch.arrivals { @journal.ledger.has(payment) }
+  }
+
+  claim if succeeds {
+    every name, _ in batch.rejections { @journal.ledger.rejected.has(name) }
+  }
+
+  claim if succeeds {
+    every _, payment in @journal.ledger.held { payment.amount() > @journal.ledger.room() }
+  }
+
   _lock = cap_request.lock(@folder)
   today = @today()
   @update_day(today)
@@ -74,8 +90,9 @@ fn Office.decide(edit self, batch: intake.Batch) -> List<Event> {
   request = cap_request.load(@folder)
   if request is some(change) { @change_cap(change, today) }
 
-  decisions = batch.rejections.values().map(rejection => Event.rejected(rejection))
-    + round.decide(@journal.ledger, batch.arrivals.values())
+  @journal.add_rejections(batch.rejections)
+  prove round.are_new(batch.arrivals.values(), @journal.ledger)
+  decisions = round.decide(@journal.ledger, batch.arrivals.values())
   @commit(decisions)
   if request is not none { cap_request.remove(@folder) }
   decisions
@@ -98,11 +115,15 @@ fn Office.update_day(edit self, today: Date) {
 }
 
 // Journals a round's decisions, with the files of its releases ready to be delivered.
-fn Office.commit(edit self, take decisions: List<Event>) {
+fn Office.commit(edit self, decisions: [Event]) {
+  proved require @journal.ledger.accepts_in_turn(decisions)
+
   // Staging an earlier release again could pay it twice.
   require @journal.ledger.undelivered.is_empty()
 
-  for event in take decisions { @journal.add(event) }
+  claim if succeeds { @journal.ledger.follows(old @journal.ledger, decisions) }
+
+  @journal.add_in_turn(decisions)
   outbox.stage(@folder, @journal.ledger.undelivered)
   @journal.commit()
 }

@@ -10,12 +10,9 @@ fn open_office() -> Office { Office.open("office", 100, Zone.new_utc()) }
 
 fn with_two_releases() -> Office {
   var office = open_office()
-  office.commit([
-    :day_opened(march(1), 0),
-    :daily_cap_set(100),
-    :released(payment_of("a", 60)),
-    :released(payment_of("b", 40)),
-  ])
+  office.journal.add(:day_opened(march(1), 0))
+  office.journal.add(:daily_cap_set(100))
+  office.commit([:released(payment_of("a", 60)), :released(payment_of("b", 40))])
   office
 }
 
@@ -59,8 +56,9 @@ test "some other file in the outbox isn't replaced, and the release isn't lost" 
 
 test "what was staged but never journaled is discarded" {
   var office = open_office()
+  office.journal.add(:daily_cap_set(100))
   Disk.sync.answer_next(:failed(:other))
-  expect office.commit([:daily_cap_set(100), :released(payment_of("a", 60))]) fails _
+  expect office.commit([:released(payment_of("a", 60))]) fails _
   expect io.list_names("office/staging").size == 1
   var next = restarted(office)
   next.deliver()

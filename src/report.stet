@@ -2,6 +2,7 @@
 import logging
 import unicode
 import ./cap_request { Request }
+import ./intake { Batch }
 import ./ledger { Event, Ledger }
 import ./payment { Payment }
 
@@ -14,17 +15,15 @@ fn log_payment(message: LogLine, payment: Payment) {
 }
 
 // A hold gets a line of its own when it begins, and is counted in each round while it lasts.
-pub fn log_round(decisions: [Event], repeats: [Text], ledger: Ledger) {
-  for id in repeats { logging.info("sent again, and ignored", [("id", "{id}")]) }
+pub fn log_round(batch: Batch, decisions: [Event], ledger: Ledger) {
+  for id in batch.repeats { logging.info("sent again, and ignored", [("id", "{id}")]) }
+  for name, rejection in batch.rejections {
+    logging.warn("rejected", [("file", "{name}"), ("reason", "{rejection.reason}")])
+  }
+
   for decision in decisions {
     if decision is :released(payment) { log_payment("released", payment) }
     if decision is :held(payment) { log_payment("held", payment) }
-    if decision is :rejected(rejection) {
-      logging.warn("rejected", [
-        ("file", "{rejection.file_name}"),
-        ("reason", "{rejection.reason}"),
-      ])
-    }
   }
 
   logging.info("round", [

@@ -1,5 +1,5 @@
 // A release round: whose turn comes when, and which payments fit.
-import ./ledger { Event, Ledger }
+import ./ledger { Event, Ledger, cents_of, id_of }
 import ./payment { Money, Payment }
 
 // What a round decides for one payment.
@@ -63,16 +63,8 @@ spec fn goes_ahead(event: Event, other: Payment) -> Bool {
   event is :released(payment) | :held(payment) and goes_before(payment, other)
 }
 
-spec fn cents_of(event: Event) -> Int {
-  if event is :released(payment) { payment.instruction.amount.units } else { 0 }
-}
-
 spec fn cents_ahead_of(payment: Payment, events: [Event]) -> Int {
   events.sum(event => if goes_ahead(event, payment) { cents_of(event) } else { 0 })
-}
-
-spec fn id_of(event: Event) -> Text? {
-  if event is :released(payment) | :held(payment) { payment.instruction.id } else { none }
 }
 
 spec fn are_in_order(events: [Event]) -> Bool {
@@ -115,6 +107,18 @@ pub fn decide(ledger: Ledger, arrivals: [Payment]) -> List<Event> {
     result.has(:released(payment))
       or payment.amount().units > room - cents_ahead_of(payment, result)
   }
+
+  // No money lies idle that could pay a hold.
+  claim every _, payment in ledger.held {
+    result.has(:released(payment)) or payment.amount().units > room - result.sum(cents_of)
+  }
+
+  claim every event in result {
+    if event is :held(payment) { payment.amount().units > room - result.sum(cents_of) }
+  }
+
+  // The ledger will take all of it.
+  claim if are_new(arrivals, ledger) { ledger.accepts_in_turn(result) }
 
   waiting = ledger.held.values() + arrivals
   turns = plan(waiting, ledger.room())
