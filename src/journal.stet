@@ -50,9 +50,13 @@ pub fn Journal.open(folder: Path) -> Journal {
   Journal { ledger, log }
 }
 
+pub spec fn Journal.is_committed(self) -> Bool { @uncommitted.is_empty() }
+
 // Changes the ledger at once, and the disk at the next `commit`.
 pub fn Journal.add(edit self, take event: Event) {
   proved require @ledger.accepts(event)
+
+  claim @uncommitted == old @uncommitted + [event]
 
   if not @ledger.apply(event) { panic("an event would break the ledger's rules") }
   @uncommitted.push(event)
@@ -98,6 +102,14 @@ pub fn Journal.add_in_turn(edit self, events: [Event]) {
 // Returns once the added events are on disk. After a failure the ledger is ahead of the disk, so
 // the program has to stop.
 pub fn Journal.commit(edit self) {
+  claim identical(@ledger, old @ledger)
+  claim if succeeds { @is_committed() }
+  claim if succeeds and not (old self).is_committed() {
+    any wal.BlockingLog.append(_, saved) returned _ {
+      saved == bytes.encode(Record { events: old @uncommitted })
+    }
+  }
+
   if @uncommitted.is_empty() { return }
   @log.append(bytes.encode(Record { events: replace(edit @uncommitted, []) }))
 }

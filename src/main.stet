@@ -6,11 +6,17 @@ import sockets
 import system
 import zone
 import ./cap_request
+import ./intake
 import ./journal
 import ./ledger { Cap }
 import ./office { Office }
+import ./outbox
 import ./report
 import ./watcher
+
+// There's no way to pay, or to clear a file away, but those that office.stet has claims about.
+claim never uses outbox.deliver except [Office.deliver]
+claim never uses intake.clear except [Office.run_round]
 
 // Releases payments by priority, under a daily cap.
 data Payout { command: Command }

@@ -45,6 +45,15 @@ pub fn Office.time_left_today(self) -> Duration {
 }
 
 pub fn Office.run_round(edit self, seen: Arrivals = Arrivals.new()) -> spool.Leftovers {
+  claim if succeeds { @journal.ledger.undelivered.is_empty() }
+
+  // A file is only cleared away once it has been read, and its batch is in the journal.
+  claim before intake.clear(_, cleared, _) {
+    any intake.read_batch(_, listed, _) returned found {
+      listed == cleared and any Office.decide(_, decided) returned _ { identical(decided, found) }
+    }
+  }
+
   @deliver()  // An earlier run may have been cut short.
 
   leftovers = spool.pick_up(@folder, @journal.ledger.last_arrival, seen)
@@ -62,7 +71,10 @@ pub fn Office.run_round(edit self, seen: Arrivals = Arrivals.new()) -> spool.Lef
 // Decides the round under the cap as it now stands, and journals that. Returns its releases and
 // holds.
 fn Office.decide(edit self, batch: intake.Batch) -> List<Event> {
-  proved require batch.is_new_to(@journal.ledger)
+  proved require batch.is_new_to(@journal.ledger) and @journal.ledger.undelivered.is_empty()
+
+  claim if succeeds { @journal.is_committed() }
+  claim before cap_request.remove(_) { Office.commit returned _ }
 
   // Everything in the batch now has its state, and no payment waits that there's room for.
   claim if succeeds {
@@ -117,11 +129,19 @@ fn Office.update_day(edit self, today: Date) {
 // Journals a round's decisions, with the files of its releases ready to be delivered.
 fn Office.commit(edit self, decisions: [Event]) {
   proved require @journal.ledger.accepts_in_turn(decisions)
+  proved require @journal.ledger.undelivered.is_empty()
 
   // Staging an earlier release again could pay it twice.
   require @journal.ledger.undelivered.is_empty()
 
-  claim if succeeds { @journal.ledger.follows(old @journal.ledger, decisions) }
+  claim if succeeds {
+    @journal.ledger.follows(old @journal.ledger, decisions) and @journal.is_committed()
+  }
+
+  // A release with no staged file would be taken for one that has been delivered.
+  claim before Journal.commit(synced) {
+    last outbox.stage(_, staged) returned _ and staged == synced.ledger.undelivered
+  }
 
   @journal.add_in_turn(decisions)
   outbox.stage(@folder, @journal.ledger.undelivered)
@@ -129,6 +149,20 @@ fn Office.commit(edit self, decisions: [Event]) {
 }
 
 fn Office.deliver(edit self) {
+  spec waiting = old @journal.ledger.undelivered
+
+  // The outbox is given just the waiting releases, and only once the journal has them on disk.
+  claim before outbox.deliver(_, releases) { releases == waiting }
+  claim before outbox.deliver(_, releases) {
+    last Journal.commit(synced) returned _ and synced.ledger.undelivered == releases
+  }
+
+  // They wait until it has taken them.
+  claim before Journal.add(_, event) { event is not :delivered or outbox.deliver returned _ }
+  claim if succeeds {
+    @journal.ledger.undelivered.is_empty() and (waiting.is_empty() or outbox.deliver returned _)
+  }
+
   if @journal.ledger.undelivered.is_empty() { return }
 
   // If midnight has passed since these releases, the new day is charged before any of them goes.
