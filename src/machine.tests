@@ -24,6 +24,13 @@ pub fn names_in(folder: Str) -> List<Text> {
   })
 }
 
+pub fn files_below(folder: Str) -> List<Text> {
+  main_host().run_function(() => {
+    entries = (io.Folder.open_to_read("office").walk(folder, _ => true)) catch e { panic("{e}") }
+    entries.filter(entry => entry.stat.kind is not :folder).map(entry => entry.name)
+  })
+}
+
 // The outbox's reader leaves hidden files alone.
 pub fn order_names() -> List<Text> { names_in("outbox").filter(name => not name.starts_with(".")) }
 
@@ -37,9 +44,9 @@ pub fn orders() -> List<Order> {
 // The ids in the outbox, in order.
 pub fn paid() -> Text { orders().map(order => order.id).join(" ") }
 
-// Runs a round with a daily cap of 100, and returns its log.
-pub fn round() -> Text {
-  result = run_command("round office --cap 100")
+// Runs a round, and returns its log.
+pub fn round(daily_cap: Str = "100") -> Text {
+  result = run_command("round office --cap {daily_cap}")
   expect result.exit_code == 0
   result.stderr
 }

@@ -1,59 +1,183 @@
-// Compares the real main with a slow model, which is written from the spec's words alone.
-import server/scenarios { day, move_clock }
-import ./machine { paid, round, send, set_cap }
+// Compares the real main with a slow model, which is written from SPEC.md and NOTES.md alone.
+import server/scenarios { day, move_clock, read_file, run_command }
+import ./helpers { march }
+import ./machine { files_below, instruction, names_in, orders, round, send_file, set_cap }
 import ./main
 
-// Amounts are in tens, so that payments often fit exactly. The daily cap is ten tens.
+// Amounts are in tens, so that payments often fit exactly.
 type Priority = Int where 1 <= it <= 3
 type Tens = Int where 1 <= it <= 12
 type CapTens = Int where 0 <= it <= 20
-type Step = arrive(Priority, Tens) | run_round | next_day | change_cap(CapTens)
+
+// This counts back through the files that have been sent.
+type Earlier = Int where 0 <= it <= 5
+
+table Flaw  | amount: Str {
+  not_json  | "ten"
+  zero      | "0"
+  negative  | "-10"
+  part_cent | "10.001"
+  odd_field | `10,"currency":"EUR"`
+}
+
+type Step =
+  | arrive(Priority, Tens)
+  | arrive_outside_folders(Tens)
+  | arrive_malformed(Priority, Flaw)
+  | send_again(Earlier, Priority)
+  | reuse_id(Earlier, Priority, Tens)
+  | run_round
+  | next_day
+  | change_cap(CapTens)
+  | change_daily_cap(CapTens)
+
 type Steps = List<Step> where it.size <= 40
 
-data Waiting { id: Text, priority: Int, tens: Int }
+// `tens` is none if the contents are malformed.
+data File { name: Text, priority: Int?, id: Text, tens: Int?, contents: Text }
+data Payment { id: Text, priority: Int, tens: Int }
+data Release { payment: Payment, day: Int }
 
-// `waiting` is in order of arrival.
-data Model { waiting: List<Waiting> = [], paid: List<Text> = [], cap: Int = 10, total: Int = 0 }
+// `spool` and `waiting` are in order of arrival. `day` counts from 0.
+data Model {
+  spool: List<File> = [],
+  waiting: List<Payment> = [],
+  released: List<Release> = [],
+  rejected: List<File> = [],
+  day: Int = 0,
+  changed_cap: Int? = none,
+  total: Int = 0,
+}
 
-fn Model.run_round(edit self) {
+fn Model.pick_up(edit self, file: File) {
+  (some(priority), some(tens)) = (file.priority, file.tens) else return @rejected.push(file)
+  known = @waiting + @released.map(release => release.payment)
+  match known.first_where(payment => payment.id == file.id) {
+    none => @waiting.push(Payment { id: file.id, priority, tens })
+    some(first) => if first.tens != tens { @rejected.push(file) }
+  }
+}
+
+fn Model.run_round(edit self, daily_cap: Int) {
+  for file in replace(edit @spool, []) { @pick_up(file) }
   for priority in 1..=3 {
     for payment in @waiting.filter(each => each.priority == priority) {
-      if @total + payment.tens > @cap { continue }
+      if @total + payment.tens > (@changed_cap else daily_cap) { continue }
       @total += payment.tens
-      @paid.push(payment.id)
+      @released.push(Release { payment, day: @day })
       @waiting.retain(each => each.id != payment.id)
     }
   }
 }
 
-test "any run of arrivals, rounds, days and caps pays what the model does" (steps: Steps)
-    with scenarios {
-  set_time_limit(120s)
-  scenarios.run(main.main, autostart: false, () => {
-    var model = Model {}
-    _ = round()
-    for index, step in steps + [:run_round, :next_day, :run_round] {
-      match step {
-        :arrive(priority, tens) => {
-          id = "p{100 - index}"  // The names sort against the order of arrival.
-          send("{priority}", id, "{tens}0")
-          model.waiting.push(Waiting { id, priority, tens })
-        }
-        :run_round => {
-          _ = round()
-          model.run_round()
-          expect paid() == model.paid.join(" ")
-        }
-        :next_day => {
-          move_clock(day)
-          model.cap = 10
-          model.total = 0
-        }
-        :change_cap(tens) => {
-          set_cap("{tens * 10}")
-          model.cap = tens
-        }
-      }
+fn Model.start_next_day(edit self) {
+  @day += 1
+  @changed_cap = none
+  @total = 0
+}
+
+fn Payment.describe(self) -> Text { "{@priority} {@tens}0.00 {@id}" }
+
+fn Release.describe(self) -> Text {
+  date = march(1).plus_days(@day) else panic("a test has few days")
+  "{@payment.describe()} {date}"
+}
+
+fn Model.orders(self) -> List<Text> {
+  List.filled_by(@released.size, at => "{at + 1} {@released[at].describe()}")
+}
+
+fn Model.states(self) -> List<Text> {
+  @waiting.sorted_by(each => each.priority).map(each => "held {each.describe()}")
+    + @released.map(each => "released {each.describe()}")
+    + @rejected.map(each => "rejected {each.name}")
+}
+
+fn real_orders() -> List<Text> {
+  orders().map(each => "{each.release} {each.priority} {each.amount} {each.id} {each.day}")
+}
+
+fn original_name(kept_name: Str) -> Text { kept_name.cut_last('-').1 else kept_name }
+
+fn real_states() -> List<Text> {
+  run_command("status office --all").stdout.lines().filter_map(line => {
+    words = line.words().list()
+    match words {
+      ["held" | "released", ..] => words.join(" ")
+      ["rejected", name, ..] => "rejected {original_name(name)}"
+      else => none
     }
   })
+}
+
+// Each payment and each rejected file is listed once, and no file is left anywhere else.
+fn check_states(model: Model) {
+  expect real_orders() == model.orders()
+  expect real_states() == model.states()
+  expect names_in("rejected")
+      .map(name => (original_name(name), read_file("office/rejected/{name}")))
+    == model.rejected.map(file => (file.name, some(file.contents)))
+  for folder in ["spool", "intake", "staging", "outbox"] {
+    expect files_below(folder).size == if folder == "outbox" { model.released.size } else { 0 }
+  }
+}
+
+fn valid_file(name: Str, priority: Int?, id: Str, tens: Int) -> File {
+  File { name, priority, id, tens, contents: instruction(id, "{tens}0") }
+}
+
+// Returns the file that a step sends, if it sends one.
+fn file_for(step: Step, name: Str, sent: [File]) -> File? {
+  match step {
+    :arrive(priority, tens) => valid_file(name, priority, name, tens)
+    :arrive_outside_folders(tens) => valid_file(name, none, name, tens)
+    :arrive_malformed(priority, flaw) => {
+      File { name, priority, id: name, tens: none, contents: instruction(name, flaw.amount) }
+    }
+    :send_again(back, priority) => File { ..try earlier_file(sent, back), name, priority }
+    :reuse_id(back, priority, tens) => {
+      valid_file(name, priority, (try earlier_file(sent, back)).id, tens)
+    }
+    :run_round | :next_day | :change_cap(_) | :change_daily_cap(_) => none
+  }
+}
+
+fn earlier_file(sent: [File], back: Earlier) -> File? { sent.get(max(sent.size - 1 - back, 0)) }
+
+fn check_steps(steps: [Step]) {
+  var model = Model {}, sent = List<File>(), daily_cap = 10
+  _ = round()
+  for index, step in steps + [:run_round, :next_day, :run_round] {
+    // The names sort against the order of arrival.
+    if file_for(step, "p{200 - index}", sent) is some(file) {
+      folder = if file.priority is some(number) { "{number}" } else { "soon" }
+      send_file("{folder}/{file.name}", file.contents)
+      model.spool.push(file)
+      sent.push(file)
+    }
+
+    match step {
+      :run_round => {
+        _ = round("{daily_cap * 10}")
+        model.run_round(daily_cap)
+        check_states(model)
+      }
+      :next_day => {
+        move_clock(day)
+        model.start_next_day()
+      }
+      :change_cap(tens) => {
+        set_cap("{tens * 10}")
+        model.changed_cap = tens
+      }
+      :change_daily_cap(tens) => daily_cap = tens
+      else => {}
+    }
+  }
+}
+
+test "any run of files, rounds, days and caps gives each file the model's state" (steps: Steps)
+    with scenarios {
+  set_time_limit(120s)
+  scenarios.run(main.main, autostart: false, () => check_steps(steps))
 }
