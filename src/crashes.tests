@@ -1,22 +1,12 @@
 // Kills, power cuts and a failing disk, at each step of a round.
 import io
 import server/scenarios { day, main_host, move_clock, power_loss, run_command }
-import ./machine { names_in, paid, round, send, send_file }
+import ./machine { collect, names_in, paid, round, send, send_file }
 import ./main
 
 with scenarios
 
 fn with_tool(scene: fn()) { scenarios.run(main.main, autostart: false, scene) }
-
-// Plays the bank's side, which takes each file out of the outbox for good. Returns the ids.
-fn collect() -> List<Text> {
-  ids = machine.orders().map(order => order.id)
-  for name in machine.order_names() {
-    main_host().run_function(() => io.remove("office/outbox/{name}") catch e { panic("{e}") })
-  }
-
-  ids
-}
 
 // Leaves one hold from an earlier round, and five files in the spool.
 fn fill_spool() {

@@ -1,7 +1,9 @@
 // Helpers for the tests that run the real main on a simulated machine.
 import io
 import json
-import server/scenarios { main_host, run_command, wait, write_file }
+import server/scenarios {
+  kill, main_host, run_command, set_disk_fault, start_command, wait, write_file,
+}
 import ./outbox { Order }
 
 pub fn instruction(id: Str, amount: Str) -> Text {
@@ -50,5 +52,30 @@ pub fn round(daily_cap: Str = "100") -> Text {
   expect result.exit_code == 0
   result.stderr
 }
+
+// Kills a round in the first sync at which `is_time` holds, or `later_syncs` after that. A round
+// that never gets that far runs to its end.
+pub fn kill_round(daily_cap: Str, later_syncs: Int, is_time: fn() -> Bool) {
+  set_disk_fault(:slow(1s), optional: true)
+  process = start_command("round office --cap {daily_cap}")
+  wait(500ms)
+  while process.exit_code() is none and not is_time() { wait(1s) }
+  wait(1s * later_syncs)
+  expect process.exit_code() is none | some(0)
+  kill()
+  set_disk_fault(:ok)
+}
+
+// Plays the bank's side, which takes each file out of the outbox for good.
+pub fn collect_orders() -> List<Order> {
+  taken = orders()
+  for name in order_names() {
+    main_host().run_function(() => io.remove("office/outbox/{name}") catch e { panic("{e}") })
+  }
+
+  taken
+}
+
+pub fn collect() -> List<Text> { collect_orders().map(order => order.id) }
 
 pub fn set_cap(amount: Str) { expect run_command("cap office {amount}").exit_code == 0 }

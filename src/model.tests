@@ -1,7 +1,9 @@
 // Compares the real main with a slow model, which is written from SPEC.md and NOTES.md alone.
-import server/scenarios { day, move_clock, read_file, run_command }
+import server/scenarios { day, move_clock, power_loss, read_file, run_command }
 import ./helpers { march }
-import ./machine { files_below, instruction, names_in, orders, round, send_file, set_cap }
+import ./machine {
+  collect_orders, files_below, instruction, kill_round, names_in, round, send_file, set_cap,
+}
 import ./main
 
 // Amounts are in tens, so that payments often fit exactly.
@@ -20,6 +22,11 @@ table Flaw  | amount: Str {
   odd_field | `10,"currency":"EUR"`
 }
 
+// A crash comes some syncs after the round begins one of these, so that the short ones get their
+// share.
+type Phase = starting | picking_up | staging | delivering
+type Syncs = Int where 0 <= it <= 6
+
 type Step =
   | arrive(Priority, Tens)
   | arrive_outside_folders(Tens)
@@ -27,6 +34,7 @@ type Step =
   | send_again(Earlier, Priority)
   | reuse_id(Earlier, Priority, Tens)
   | run_round
+  | crash(Phase, Syncs, cuts_power: Bool)
   | next_day
   | change_cap(CapTens)
   | change_daily_cap(CapTens)
@@ -70,10 +78,11 @@ fn Model.run_round(edit self, daily_cap: Int) {
   }
 }
 
-fn Model.start_next_day(edit self) {
+// The releases that the bank hasn't had yet take up the new day's room.
+fn Model.start_next_day(edit self, paid_count: Int) {
   @day += 1
   @changed_cap = none
-  @total = 0
+  @total = @released[paid_count..].sum(release => release.payment.tens)
 }
 
 fn Payment.describe(self) -> Text { "{@priority} {@tens}0.00 {@id}" }
@@ -93,10 +102,6 @@ fn Model.states(self) -> List<Text> {
     + @rejected.map(each => "rejected {each.name}")
 }
 
-fn real_orders() -> List<Text> {
-  orders().map(each => "{each.release} {each.priority} {each.amount} {each.id} {each.day}")
-}
-
 fn original_name(kept_name: Str) -> Text { kept_name.cut_last('-').1 else kept_name }
 
 fn real_states() -> List<Text> {
@@ -110,15 +115,12 @@ fn real_states() -> List<Text> {
   })
 }
 
-// Each payment and each rejected file is listed once, and no file is left anywhere else.
-fn check_states(model: Model) {
-  expect real_orders() == model.orders()
-  expect real_states() == model.states()
-  expect names_in("rejected")
-      .map(name => (original_name(name), read_file("office/rejected/{name}")))
-    == model.rejected.map(file => (file.name, some(file.contents)))
-  for folder in ["spool", "intake", "staging", "outbox"] {
-    expect files_below(folder).size == if folder == "outbox" { model.released.size } else { 0 }
+fn has_begun(phase: Phase) -> Bool {
+  match phase {
+    :starting => true
+    :picking_up => not names_in("intake").is_empty()
+    :staging => not names_in("staging").is_empty()
+    :delivering => not names_in("outbox").is_empty()
   }
 }
 
@@ -138,46 +140,88 @@ fn file_for(step: Step, name: Str, sent: [File]) -> File? {
     :reuse_id(back, priority, tens) => {
       valid_file(name, priority, (try earlier_file(sent, back)).id, tens)
     }
-    :run_round | :next_day | :change_cap(_) | :change_daily_cap(_) => none
+    :run_round | :crash(_, _, _) | :next_day | :change_cap(_) | :change_daily_cap(_) => none
   }
 }
 
 fn earlier_file(sent: [File], back: Earlier) -> File? { sent.get(max(sent.size - 1 - back, 0)) }
 
+// A round that crashes is either made whole or not at all, so `models` has each state that the
+// office may be in. `paid` is what the bank has taken from the outbox.
+data Trial {
+  models: List<Model> = [Model {}],
+  sent: List<File> = [],
+  paid: List<Text> = [],
+  daily_cap: Int = 10,
+}
+
+fn Trial.send(edit self, file: File) {
+  folder = if file.priority is some(number) { "{number}" } else { "soon" }
+  send_file("{folder}/{file.name}", file.contents)
+  for edit model in @models { model.spool.push(file) }
+  @sent.push(file)
+}
+
+fn Trial.collect(edit self) {
+  for order in collect_orders() {
+    @paid.push("{order.release} {order.priority} {order.amount} {order.id} {order.day}")
+  }
+}
+
+fn Trial.crash(edit self, phase: Phase, later_syncs: Int, cuts_power: Bool) {
+  kill_round("{@daily_cap * 10}", later_syncs, () => has_begun(phase))
+  if cuts_power { power_loss() }
+  @collect()
+  for model in copy @models {
+    var made = model
+    made.run_round(@daily_cap)
+    @models.push_unique(made)
+  }
+
+  @models.retain(model => model.orders().first_items(@paid.size) == @paid)
+  expect not @models.is_empty()
+}
+
+fn Trial.run_round(edit self) {
+  _ = round("{@daily_cap * 10}")
+  @collect()
+  for edit model in @models { model.run_round(@daily_cap) }
+
+  // Each payment and each rejected file is listed once, and no file is left anywhere else.
+  states = real_states()
+  expect @models.map(model => (model.orders(), model.states())).has((@paid, states))
+  @models.retain(model => model.orders() == @paid and model.states() == states)
+  kept =
+    names_in("rejected").map(name => (original_name(name), read_file("office/rejected/{name}")))
+  expect kept == @models[0].rejected.map(file => (file.name, some(file.contents)))
+  for folder in ["spool", "intake", "staging", "outbox"] { expect files_below(folder).is_empty() }
+}
+
 fn check_steps(steps: [Step]) {
-  var model = Model {}, sent = List<File>(), daily_cap = 10
+  var trial = Trial {}
   _ = round()
   for index, step in steps + [:run_round, :next_day, :run_round] {
-    // The names sort against the order of arrival.
-    if file_for(step, "p{200 - index}", sent) is some(file) {
-      folder = if file.priority is some(number) { "{number}" } else { "soon" }
-      send_file("{folder}/{file.name}", file.contents)
-      model.spool.push(file)
-      sent.push(file)
-    }
-
     match step {
-      :run_round => {
-        _ = round("{daily_cap * 10}")
-        model.run_round(daily_cap)
-        check_states(model)
-      }
+      :run_round => trial.run_round()
+      :crash(phase, later_syncs, cuts_power) => trial.crash(phase, later_syncs, cuts_power)
       :next_day => {
         move_clock(day)
-        model.start_next_day()
+        for edit model in trial.models { model.start_next_day(trial.paid.size) }
       }
       :change_cap(tens) => {
         set_cap("{tens * 10}")
-        model.changed_cap = tens
+        for edit model in trial.models { model.changed_cap = tens }
       }
-      :change_daily_cap(tens) => daily_cap = tens
-      else => {}
+      :change_daily_cap(tens) => trial.daily_cap = tens
+      // The names sort against the order of arrival.
+      else => if file_for(step, "p{200 - index}", trial.sent) is some(file) { trial.send(file) }
     }
   }
 }
 
-test "any run of files, rounds, days and caps gives each file the model's state" (steps: Steps)
-    with scenarios {
+test "any run of files, rounds, crashes, days and caps gives each file the model's state" (
+  steps: Steps,
+) with scenarios {
   set_time_limit(120s)
   scenarios.run(main.main, autostart: false, () => check_steps(steps))
 }
