@@ -1,5 +1,8 @@
-// Releases that a crash keeps from the outbox until a later day, or until the cap has changed.
-import server/scenarios { day, move_clock, power_loss, run_command }
+// Releases that a crash or a slow disk keeps from the outbox until a later day, or until the cap
+// has changed.
+import server/scenarios {
+  day, move_clock, power_loss, run_command, set_disk_fault, start_command, wait,
+}
 import ./machine {
   collect, collect_orders, kill_round, names_in, order_names, round, send, set_cap,
 }
@@ -111,5 +114,30 @@ test "a cap that's changed after the crash lapses at midnight, and the late rele
     send_rivals()
     expect round().contains("too late") and collect() == ["b", "for-60"]
     expect run_command("status office").stdout.contains("went out late, and took 40.00 of the room")
+  })
+}
+
+test "if midnight comes during a round, the new day is charged for what hasn't gone by then" {
+  scenarios.run(main.main, autostart: false, () => {
+    _ = round()
+    send("1", "a", "60")
+    send("1", "b", "40")
+    set_disk_fault(:slow(1s))
+    process = start_command("round office --cap 100")
+    syncs = each(0..=30)
+    wait(1s * syncs + 500ms)
+    if syncs == 30 { expect process.exit_code() == 0 }  // So no sync was left out.
+    paid_count = order_names().size
+    move_clock(day)
+    expect process.wait_for_exit(1m) == 0
+    set_disk_fault(:ok)
+
+    send_rivals()
+    _ = round()
+    expect collect() == match paid_count {
+      0 => ["a", "b"]
+      1 => ["a", "b", "for-60"]
+      else => ["a", "b", "for-100"]
+    }
   })
 }

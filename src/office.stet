@@ -152,23 +152,27 @@ fn Office.deliver(edit self) {
   spec waiting = old @journal.ledger.undelivered
 
   // The outbox is given just the waiting releases, and only once the journal has them on disk.
-  claim before outbox.deliver(_, releases) { releases == waiting }
-  claim before outbox.deliver(_, releases) {
+  claim before outbox.deliver(_, releases, _) { releases == waiting }
+  claim before outbox.deliver(_, releases, _) {
     last Journal.commit(synced) returned _ and synced.ledger.undelivered == releases
   }
 
   // They wait until it has taken them.
-  claim before Journal.add(_, event) { event is not :delivered or outbox.deliver returned _ }
+  claim before Journal.add(_, event) { event is not :delivered or outbox.deliver returned true }
   claim if succeeds {
-    @journal.ledger.undelivered.is_empty() and (waiting.is_empty() or outbox.deliver returned _)
+    @journal.ledger.undelivered.is_empty() and (waiting.is_empty() or outbox.deliver returned true)
   }
 
   if @journal.ledger.undelivered.is_empty() { return }
 
-  // If midnight has passed since these releases, the new day is charged before any of them goes.
-  @update_day(@today())
-  @journal.commit()
-  outbox.deliver(@folder, @journal.ledger.undelivered)
+  // If midnight has passed since these releases, or passes while they're going out, the new day is
+  // charged before any more of them go.
+  loop {
+    @update_day(@today())
+    @journal.commit()
+    ledger = @journal.ledger
+    if outbox.deliver(@folder, ledger.undelivered, () => @today() <= ledger.day) { break }
+  }
 
   // A damaged record at the end of the log is taken for a torn write, and dropped. With this one
   // after it, damage to the record of these releases is noticed, and they can't be made again.

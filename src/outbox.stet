@@ -72,8 +72,9 @@ pub fn is_on_the_way(office: io.Folder, release: Release) -> Bool {
   office.exists(staged_path(release)) or office.exists(hidden_path(release))
 }
 
-// Delivers the files of journaled releases, apart from those that have gone already.
-pub fn deliver(office: io.Folder, releases: [Release]) {
+// Delivers the files of journaled releases, apart from those that have gone already. It asks
+// `may_go` just before each one appears, and returns false, leaving the rest, if the answer is no.
+pub fn deliver(office: io.Folder, releases: [Release], may_go: fn() -> Bool) -> Bool {
   for release in releases {
     if office.exists(staged_path(release)) and not office.exists(hidden_path(release)) {
       office.rename_new(staged_path(release), hidden_path(release), durable: false)
@@ -88,10 +89,13 @@ pub fn deliver(office: io.Folder, releases: [Release]) {
 
   for release in releases {
     if office.exists(hidden_path(release)) {
+      if not may_go() { return false }
       office.rename_new(hidden_path(release), "outbox/{file_name(release)}", durable: false)
     }
 
     // With one sync for all, a power failure could hide an earlier release and keep a later one.
     office.sync("outbox")
   }
+
+  true
 }
