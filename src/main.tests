@@ -117,3 +117,14 @@ test "status shows the room and the holds, and with --all the state of everythin
       """
   })
 }
+
+test "the outbox's file has the instruction's own payee, amount and reference" {
+  with_tool(() => {
+    send_file("7/x", `{"reference":"May \"rent\"","amount":19.9,"payee":"Zoë","id":"r/1"}`)
+    _ = round()
+    expect read_file("office/outbox/000000000001.json") == """
+      \{"release":1,"day":"2027-03-01","priority":7,"id":"r/1","payee":"Zoë","amount":19.90,"reference":"May \\"rent\\""}
+
+      """
+  })
+}

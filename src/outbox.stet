@@ -27,6 +27,15 @@ pub data Order {
 pub Order is Json
 
 fn contents(release: Release) -> Text {
+  spec asked = release.payment.instruction
+
+  // The bank reads back just what was asked for.
+  claim json.try_decode<Order>(result) is some(sent)
+    and (sent.id, sent.payee, sent.amount, sent.reference)
+      == (asked.id, asked.payee, asked.amount, asked.reference)
+    and (sent.release, sent.day, sent.priority)
+      == (release.number, release.day, release.payment.priority)
+
   instruction = release.payment.instruction
   order = Order {
     release: release.number,
@@ -45,6 +54,12 @@ fn contents(release: Release) -> Text {
 fn file_name(release: Release) -> Text { "{release.number.zero_pad(12)}.json" }
 fn staged_path(release: Release) -> Text { "staging/{file_name(release)}" }
 fn hidden_path(release: Release) -> Text { "outbox/.{file_name(release)}" }
+
+pub proof fn names_never_clash(first: Release, second: Release) {
+  require 0 < first.number < second.number
+
+  claim file_name(first) != file_name(second)
+}
 
 // Makes the folders, and removes what was staged for a round that never reached the journal.
 pub fn prepare(office: io.Folder, release_count: Int) {
