@@ -77,3 +77,21 @@ test "a change that's made during a round comes wholly before it or after it" {
     check_concurrent("round office --cap 100", "cap office 0", reads: ["status office --all"])
   })
 }
+
+test "a change belongs to the day that it is in the office's time zone, and not the operator's" {
+  scenarios.run(main.main, autostart: false, settings: ["TZ=JST-9"], () => {
+    _ = round()
+    move_clock(7h)  // It's now 01:00 on March 2 in the office, and still March 1 in UTC.
+    expect run_command("TZ=UTC0 cap office 0").exit_code == 0
+    send("1", "a", "1")
+    expect round().contains("cap=0.00") and paid() == ""
+  })
+}
+
+test "a change applies to the later day that goes on after the clock has gone back" {
+  with_office(() => {
+    move_clock(-24h)
+    set_cap("110")
+    expect round().contains(`day="2027-03-01"`) and paid() == "a hold"
+  })
+}

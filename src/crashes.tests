@@ -1,7 +1,7 @@
 // Kills, power cuts and a failing disk, at each step of a round.
 import io
-import server/scenarios { day, main_host, move_clock, power_loss, run_command }
-import ./machine { collect, names_in, paid, round, send, send_file }
+import server/scenarios { day, main_host, move_clock, power_loss, run_command, set_disk_fault }
+import ./machine { collect, kill_round, names_in, paid, round, send, send_file }
 import ./main
 
 with scenarios
@@ -97,5 +97,27 @@ test "a journal that's lost, or damaged in its last releases, stops all payments
 
     send("1", "invoice-7", "100")
     expect run_command("round office --cap 100").exit_code == 1 and paid() == ""
+  })
+}
+
+test "a restart on a full disk pays nothing that a power cut could make it pay again" {
+  with_tool(() => {
+    _ = round()
+    send("1", "a", "60")
+    syncs = each(0..=6)
+    kill_round("100", syncs, () => not names_in("staging").is_empty())
+    set_disk_fault(:full, optional: true)
+    log = run_command("round office --cap 100").stderr
+    set_disk_fault(:ok)
+    first = collect()
+
+    // This kill came while the release's own record was being synced.
+    if syncs == 2 {
+      expect log.contains("no room to recover the journal") and first.is_empty()
+    }
+
+    power_loss()
+    _ = round()
+    expect first + collect() == ["a"]
   })
 }

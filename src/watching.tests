@@ -95,3 +95,14 @@ test "a second copy is refused until the first has stopped, and status works mea
     expect run_command("round office --cap 100").exit_code == 0
   })
 }
+
+test "midnight's round starts at once, and not at the next look at the clock" {
+  with_watcher(_ => {
+    move_clock(14h + 59m + 30s)
+    for id in ["a", "b"] { send("1", id, "100") }
+    wait(28s)
+    expect paid() == "a"
+    wait(2s)
+    expect paid() == "a b"
+  })
+}
