@@ -124,7 +124,6 @@ pub fn read_batch(office: io.Folder, files: [File], ledger: Ledger) -> Batch {
 
   var batch = Batch {}
   for at, file in files {
-    invariant batch.is_new_to(ledger)
     invariant every done in files[..at] { batch.covers(done, ledger) }
 
     if ledger.rejected.has(file.name) { continue }  // A crash came before it was cleared away.

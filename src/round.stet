@@ -122,6 +122,8 @@ pub fn decide(ledger: Ledger, arrivals: [Payment]) -> List<Event> {
 
   waiting = ledger.held.values() + arrivals
   turns = plan(waiting, ledger.room())
+
+  // Sorting loses no payment, and repeats no id.
   proof permutation_has_same_items(turns.map(turn => turn.payment), waiting)
   proof permutation_distinct(turns.map(turn => turn.payment), waiting, each => each.instruction.id)
   prove if are_new(arrivals, ledger) { waiting.all_distinct(each => each.instruction.id) }
@@ -138,6 +140,8 @@ pub fn decide(ledger: Ledger, arrivals: [Payment]) -> List<Event> {
   for at, turn in turns {
     invariant events.sum(cents_of) == cents_released(turns[..at])
     invariant every event in events { is_about(event, ledger, arrivals) }
+
+    // The turns that are left come after every event so far, and are for other ids.
     invariant every event in events {
       every j in at..turns.size { goes_ahead(event, turns[j].payment) }
     }
@@ -151,6 +155,8 @@ pub fn decide(ledger: Ledger, arrivals: [Payment]) -> List<Event> {
     invariant if are_new(arrivals, ledger) { events.all_distinct(id_of) }
     invariant are_in_order(events)
     invariant release_what_fits(events, room)
+
+    // Each turn so far has its event, unless it was a hold's that still didn't fit.
     invariant every i in 0..at {
       events.has(:released(turns[i].payment))
         or if ledger.held.has(turns[i].payment.id()) {
