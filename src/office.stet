@@ -76,6 +76,16 @@ fn Office.decide(edit self, batch: intake.Batch) -> List<Event> {
   claim if succeeds { @journal.is_committed() }
   claim before cap_request.remove(_) { Office.commit returned _ }
 
+  // What's journaled is the round that round.stet has claims about, on the ledger as it then
+  // stands.
+  claim before Office.commit(current, decided) {
+    any round.decide(given, arrivals) returned events {
+      identical(given, current.journal.ledger)
+        and arrivals == batch.arrivals.values()
+        and events == decided
+    }
+  }
+
   // Everything in the batch now has its state, and no payment waits that there's room for.
   claim if succeeds {
     every _, payment in batch.arrivals { @journal.ledger.has(payment) }
