@@ -39,20 +39,45 @@ should move the file out and sync the outbox before it pays.
 
 ## What's proved
 Of the ledger, which every decision goes through before it's journaled:
-- A release never takes the sum of its day's releases past the cap that's then in force.
+- A release never takes the sum of its day's releases past the cap that's then in force, even with
+  the earlier releases that were charged to that day as late.
 - No id is released twice, a release is never undone, and no payment is both held and released.
-- A hold lasts until that same payment is released.
-- An operator's cap lasts until it's changed again or the day ends, and a day is never reopened.
+- A hold lasts until that same payment is released, and that release is accepted once it fits.
+- A rejection lasts, and nothing is held, released or rejected but by its own event.
+- An operator's cap lasts until it's changed again or the day ends, and a day is never reopened. The
+  daily cap, and a day's charge for late releases, change only by their own events.
+- Releases are numbered 1, 2, 3 and so on. Each waits for the outbox, once and in order, from when
+  it's made until a delivery is recorded, and never again.
 
-Of a round's plan:
-- Each payment that it's given gets one turn, by priority and then by arrival number.
-- A payment is held exactly if it's more than the room that the earlier turns left.
+Of a round, given the files that it has picked up and what they were read to say:
+- Each file is a new payment, a repeat of a known one, or rejected. None is passed over.
+- Every hold and every new payment gets one turn, by priority and then by arrival number.
+- A payment is held exactly if it's more than what the earlier turns left of the ledger's room. Once
+  the round is decided, nothing is held that there's room for.
+- The ledger accepts all that a round decides.
 
-That the ledger accepts each decision is checked at run time, as it is when the journal is replayed.
+Of the steps within one run:
+- A release is staged before it's journaled. The outbox is given just the waiting releases, only
+  after the journal's write has succeeded, and a delivery is only recorded after it has finished.
+- A picked-up file or an operator's request is only cleared away after its round is journaled.
+- The text of an outbox file reads back as its release's id, payee, amount, reference, priority,
+  day and number, and no two releases get the same file name.
+
+The proofs stop at the calls that read, write and move files, and don't cover a crash. They say what
+holds of a round that succeeds, and not that it will.
+
+## What's checked at run time
+Each event is checked against the ledger's rules as the journal is replayed, and a journal that
+breaks them is refused.
 
 ## What's only tested
-Everything to do with files and time: reading and rejecting instructions, the order of arrival, which
-day it is, passing the holds, arrivals and room to the plan, syncing the journal before the outbox,
-and delivering each release once. The tests compare the whole program with a model of the spec, and
-simulate kills, power cuts and disk failures throughout a round. The scripts in test/ use real
-files and kills, with several senders at once.
+Everything else to do with files and time: finding files, telling a valid instruction from a
+malformed one, the order of arrival, which day it is, which cap an operator or `--cap` has set, which
+releases count as late, that a restart gets the same ledger back, and the moves that deliver each
+release once.
+
+The tests compare the whole program with a model of the spec, over generated runs of payments,
+repeats, clashing ids, malformed files, caps, days, kills and power cuts, and check that each file
+ends in one state. Others simulate kills, power cuts and disk failures throughout a round, and delay
+releases over one or two midnights and a change of cap. The scripts in test/ use real files and
+kills, with several senders at once.
