@@ -12,8 +12,7 @@
   midnight that falls between those two steps leaves that one file uncharged.
 
 ## Rules that must always hold
-1. We never send out more in a day than that day's cap, as it stood at each release. For releases
-   that go out late, see the last question above.
+1. We never send out more in a day than that day's cap, as it stood at each release.
 2. Nobody is paid twice, whatever crashes and however often we restart.
 3. A payment is held only if it's more than the room that was left when its turn came.
 4. No payment is forgotten: each is released, held or rejected, and only one of those.
