@@ -39,5 +39,6 @@
   earlier cap. If no round runs for the rest of that day, the change lapses.
 - A restart with another `--cap` takes effect at once, unless an operator has set that day's cap.
 - Only one `watch` or `round` runs in an office at a time. `status` shows it as of the last round.
-- Nothing is released if the journal is missing or damaged, or if cap.json is damaged.
+- Nothing is released if the journal is missing or damaged, or if journal.count or cap.json is
+  damaged.
 - Ids are remembered for good, so the journal and the program's memory grow with each payment.

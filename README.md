@@ -28,7 +28,12 @@ All of it has to be on one local file system.
 | outbox/ | A JSON file for each release, numbered in order, with its instruction, priority and day. |
 | rejected/ | The malformed files. The log and `status --all` say what's wrong with each. |
 | journal/ | Every release, hold and change of cap. It's the only record of the holds, so keep it. |
+| journal.count | How many records the journal has, which shows if it has lost any. |
 | intake/, staging/ | A round's work in progress. Leave them alone, even after a crash. |
+
+**A journal that's behind its count,** as a restored backup may be, is refused. It would pay again
+what it doesn't know was paid. Removing journal.count accepts it as it is, so check its holds and its
+day's total against the bank first. Nothing can tell if the whole office is restored.
 
 **Senders** give each payment an `id` that's never used for another, a `payee`, a positive `amount`
 in whole cents, and optionally a `reference`. It's safe to send a file again. A name that begins
@@ -68,7 +73,7 @@ holds of a round that succeeds, and not that it will.
 
 ## What's checked at run time
 Each event is checked against the ledger's rules as the journal is replayed, and a journal that
-breaks them is refused.
+breaks them is refused. So is one with fewer records than journal.count says.
 
 ## What's only tested
 Everything else to do with files and time: finding files, telling a valid instruction from a

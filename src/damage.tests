@@ -130,3 +130,16 @@ test "a backup pays nothing twice, wherever a round and its restart were killed"
     expect run_command("round office --cap 200").exit_code == 1 and paid() == ""
   })
 }
+
+test "a damaged count stops payments, and an office that has none gets one" {
+  with_tool(() => {
+    _ = round()
+    count = scenarios.read_file("office/journal.count")
+    write_file("office/journal.count", each("", "-1", "many"))
+    expect run_command("round office --cap 100").stderr.contains(`journal.count" is damaged`)
+
+    remove_file("office/journal.count")
+    _ = round()
+    expect count is not none and scenarios.read_file("office/journal.count") == count
+  })
+}

@@ -1,5 +1,7 @@
-// The ledger, kept on disk as a log of its events.
+// The ledger, kept as a log of its events in the office whose folder is `top`.
 import bytes { Bytes }
+import error
+import io
 import server/wal
 import ./ledger { Event, Ledger, Rejection }
 
@@ -14,6 +16,8 @@ const log_name = "journal"
 pub unique type Journal {
   pub readonly ledger: Ledger,
   log: wal.BlockingLog,
+  top: Path,
+  record_count: Int,
   uncommitted: List<Event> = [],
 }
 
@@ -33,21 +37,52 @@ fn replay(edit ledger: Ledger, saved: [u8]) -> Bool {
   true
 }
 
+// A log that has lost its end, or is an older copy, reads as a shorter one. So the number of its
+// records is saved outside its folder, before anything is done on the strength of them.
+fn count_path(top: Path) -> Path { "{top}/journal.count" }
+
+fn save_count(top: Path, count: Int) { io.save(count_path(top), "{count}\n") }
+
+fn load_count(top: Path) -> Int {
+  path = count_path(top)
+  saved = io.read_text(path) catch io.Error { reason: :missing, .. } { return 0 }
+  saved.trim().parse_digits(10) else fail error.other("{path.display()} is damaged")
+}
+
+fn check_count(found: Int, saved: Int) {
+  if found < saved {
+    fail error.other("the journal has only {found} of its {saved} records, so it could pay twice")
+  }
+}
+
 // Reads the ledger without changing the journal, even while another process has it open.
-pub fn read_ledger(folder: Path) -> Ledger {
-  var ledger = Ledger.new()
-  wal.read(folder, log_name, saved => replay(edit ledger, saved))
+pub fn read_ledger(top: Path) -> Ledger {
+  saved_count = load_count(top)  // This comes first, since a round may add records meanwhile.
+  var ledger = Ledger.new(), record_count = 0
+  wal.read("{top}/journal", log_name, saved => {
+    record_count += 1
+    replay(edit ledger, saved)
+  })
+
+  check_count(record_count, saved_count)
   ledger
 }
 
 // Fails with the cause :busy if another process has this journal open.
-pub fn Journal.open(folder: Path) -> Journal {
-  var ledger = Ledger.new()
-  log = wal.open_blocking(folder, log_name, saved => replay(edit ledger, saved))
+pub fn Journal.open(top: Path) -> Journal {
+  var ledger = Ledger.new(), record_count = 0
+  log = wal.open_blocking("{top}/journal", log_name, saved => {
+    record_count += 1
+    replay(edit ledger, saved)
+  })
+
+  saved_count = load_count(top)
+  check_count(record_count, saved_count)
 
   // Otherwise a release that was replayed might be paid, and then lost in a power failure.
   if not log.is_ok() { fail NoRoom {} }
-  Journal { ledger, log }
+  if record_count > saved_count { save_count(top, record_count) }
+  Journal { ledger, log, top, record_count }
 }
 
 pub spec fn Journal.is_committed(self) -> Bool { @uncommitted.is_empty() }
@@ -112,4 +147,6 @@ pub fn Journal.commit(edit self) {
 
   if @uncommitted.is_empty() { return }
   @log.append(bytes.encode(Record { events: replace(edit @uncommitted, []) }))
+  @record_count += 1
+  save_count(@top, @record_count)
 }

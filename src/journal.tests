@@ -5,7 +5,7 @@ import ./helpers { march, payment_of }
 with Fs, Disk, FileInfo, FileControl = FakeDisk.new(), Log = FakeLog.new()
 
 fn first_day() -> Journal {
-  var journal = Journal.open("journal")
+  var journal = Journal.open("office")
   journal.add(:day_opened(march(1), 0))
   journal.add(:daily_cap_set(100))
   journal.add(:released(payment_of("a", 60)))
@@ -17,7 +17,7 @@ fn first_day() -> Journal {
 fn reopened(take journal: Journal, seed: Int = 0) -> Journal {
   wal.ended(journal.log)
   Disk.restart(seed)
-  Journal.open("journal")
+  Journal.open("office")
 }
 
 test "what was committed outlasts a power failure, and nothing else does" {

@@ -76,7 +76,7 @@ fn change_cap(top: Path, cap: Cap) {
 fn print_status(top: Path, shows_all: Bool) {
   // In this order, a request that a round takes up meanwhile is seen in one place or the other.
   request = cap_request.load(io.Folder.open_to_read(top))
-  io.write_stdout(report.status(journal.read_ledger("{top}/journal"), request, shows_all))
+  io.write_stdout(report.status(journal.read_ledger(top), request, shows_all))
 }
 
 fn run(command: Command) {

@@ -30,7 +30,7 @@ pub fn Office.open(top: Path, daily_cap: Cap, take local_zone: Zone) -> Office {
   }
 
   // The journal's lock keeps a second copy of the program out, so it comes before any other change.
-  opened = Journal.open("{top}/journal")
+  opened = Journal.open(top)
   outbox.prepare(folder, opened.ledger.released.size)
   for name in ["spool", "intake", "rejected"] { folder.make_folders(name) }
   Office { folder, journal: opened, daily_cap, zone: local_zone }
@@ -184,8 +184,6 @@ fn Office.deliver(edit self) {
     if outbox.deliver(@folder, ledger.undelivered, () => @today() <= ledger.day) { break }
   }
 
-  // A damaged record at the end of the log is taken for a torn write, and dropped. With this one
-  // after it, damage to the record of these releases is noticed, and they can't be made again.
   @journal.add(:delivered)
   @journal.commit()
 }
