@@ -28,6 +28,7 @@
   not be read, isn't a regular file, or is over 1 MiB. Links are never followed.
 - A file arrives when it's closed, or moved or linked in. Files that no watch saw arrive go by their
   change time, and then by their path.
+- A file that arrives while a round is searching the spool may wait for the next round.
 - A file that's open for writing waits. An empty file gets a minute before it's rejected, and so
   does a malformed one of another user's, since Linux won't say whether that's still open.
 - A file or a folder that's out of reach is logged and left, and the round goes on. `watch` tries it

@@ -10,12 +10,12 @@ import unix
 import ./arrivals { Arrivals }
 import ./intake
 
-// How many files or folders were left for a later round: those that are still being written, and
+// How many files or folders were left for a later round: those that were still arriving, and
 // those that can't be read or moved.
 pub data Leftovers { unfinished: Int = 0, stuck: Int = 0 }
 
-// The path is below spool/.
-data Found { path: Text, metadata: unix.Metadata }
+// The path is below spool/. `is_fresh` says that the file came or changed during the search.
+data Found { path: Text, metadata: unix.Metadata, is_fresh: Bool }
 
 // A round's moves are saved before the first is made. A power failure may undo any of them, and a
 // move overwrites its file's change time, so nothing else would show the order of arrival.
@@ -39,17 +39,27 @@ fn priority_of(path: Str) -> Int? {
 
 // A file that's out of reach mustn't stop the other payments. Any other failure does stop the
 // round, so that a passing fault can't cost a payment its turn.
-fn Leftovers.add_stuck(edit self, problem: io.Error) {
-  if problem.reason is :missing { return }  // Its writer has taken it back.
-  if problem.reason is not (:denied | :read_only | :cross_device | :invalid | :link | :not_folder) {
+fn fail_unless_out_of_reach(problem: io.Error) {
+  if problem.reason is not (:missing | :denied | :read_only | :cross_device | :invalid | :link
+      | :not_folder) {
     fail problem
   }
+}
 
+fn Leftovers.add_stuck(edit self, problem: io.Error) {
+  fail_unless_out_of_reach(problem)
+  if problem.reason is :missing { return }  // Its writer has taken it back.
   logging.error("can't pick up", [("problem", "{problem}")])
   @stuck += 1
 }
 
+// A walk can miss a file that comes meanwhile, and yet find one that comes after it. So there are
+// two, and the second finds every file that came before any that the first found.
 fn find_files(office: io.Folder, edit leftovers: Leftovers) -> List<Found> {
+  first_walk =
+    office.walk("spool", path => not is_hidden(path), (_, e) => fail_unless_out_of_reach(e))
+  earlier = Map.of(first_walk, entry => (entry.name, entry.stat))
+
   var found = List<Found>()
   entries = office.walk("spool", path => not is_hidden(path), (_, e) => leftovers.add_stuck(e))
   for entry in entries {
@@ -59,7 +69,8 @@ fn find_files(office: io.Folder, edit leftovers: Leftovers) -> List<Found> {
       continue
     }
 
-    found.push(Found { path: entry.name, metadata: metadata else continue })
+    is_fresh = earlier.get(entry.name) != entry.stat
+    found.push(Found { path: entry.name, metadata: metadata else continue, is_fresh })
   }
 
   found
@@ -90,7 +101,12 @@ fn plan_moves(
   // A writer can set a file's modification time, but not its change time, which a rename sets too.
   files = find_files(office, edit leftovers)
     .sorted_by(file => (seen.place_of(file.path), file.metadata.changed, file.path[..]))
-  for file in files {
+
+  // Those that came last wait for the next round, since a file that was missed may be ahead of
+  // them.
+  ready = if files.find_last_where(file => not file.is_fresh) is some(last) { last + 1 } else { 0 }
+  leftovers.unfinished += files.size - ready
+  for file in files[..ready] {
     can_move = is_finished(office, file) catch e {
       leftovers.add_stuck(e)
       continue
