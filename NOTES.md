@@ -27,7 +27,8 @@
 - A file is also rejected if it has an unknown or repeated field, is outside a numbered folder, may
   not be read, isn't a regular file, or is over 1 MiB. Links are never followed.
 - A file arrives when it's closed, or moved or linked in. Files that no watch saw arrive go by their
-  change time, and then by their path.
+  change time, and then by their path. So do those in a new folder that a busy watch hadn't got to,
+  but they stay ahead of any folder that was moved in after theirs was made.
 - A file that arrives while a round is searching the spool may wait for the next round.
 - A file that's open for writing waits. An empty file gets a minute before it's rejected, and so
   does a malformed one of another user's, since Linux won't say whether that's still open.

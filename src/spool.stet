@@ -99,8 +99,10 @@ fn plan_moves(
   var moves = List<Move>()
 
   // A writer can set a file's modification time, but not its change time, which a rename sets too.
-  files = find_files(office, edit leftovers)
-    .sorted_by(file => (seen.place_of(file.path), file.metadata.changed, file.path[..]))
+  files = find_files(office, edit leftovers).sorted_by(file => {
+    place = seen.place_of(file.path)
+    (place.group, file.metadata.changed, place.number, file.path[..])
+  })
 
   // Those that came last wait for the next round, since a file that was missed may be ahead of
   // them.

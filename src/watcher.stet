@@ -5,7 +5,7 @@ import system
 import tasks
 import time { Date }
 import unix
-import ./arrivals { Arrivals }
+import ./arrivals { Arrivals, Sighting }
 import ./cap_request
 import ./office { Office }
 import ./spool
@@ -13,12 +13,20 @@ import ./spool
 // How soon a file that a round had to leave is tried again, and a jump of the clock is noticed.
 const check_interval = 1m
 
+// A watch that hears nothing for this long has no changes waiting.
+const quiet_time = 5ms
+
 // What's known of the round that comes next.
 type NextRound { gather: Duration, arrivals: Arrivals = Arrivals.new(), due: MonotonicTime? = none }
 
 fn NextRound.start_within(edit self, delay: Duration) {
   latest = Clock.monotonic() + delay
   @due = min(@due else latest, latest)
+}
+
+fn sighting_of(change: unix.Change) -> Sighting {
+  if change.was_listed { return :listed }
+  if change.is_folder and change.kind is :moved_here { :moved_folder } else { :seen }
 }
 
 fn NextRound.note(edit self, change: unix.Change) {
@@ -29,7 +37,7 @@ fn NextRound.note(edit self, change: unix.Change) {
       if path == cap_request.file_name {
         @start_within(0s)
       } else if path.strip_prefix("spool/") is some(below) and not spool.is_hidden(below) {
-        @arrivals.add(below, change.was_listed)
+        @arrivals.add(below, sighting_of(change))
         @start_within(@gather)
       }
     }
@@ -47,13 +55,17 @@ fn NextRound.note(edit self, change: unix.Change) {
 fn NextRound.wait(edit self, edit tree: TreeWatch, office: Office, day: Date) {
   while not tasks.is_canceled() and office.today() == day {
     var limit = min(office.time_left_today(), check_interval)
+    if @arrivals.is_behind { limit = min(limit, quiet_time) }
     if @due is some(due) {
       now = Clock.monotonic()
       if due <= now { return }
       limit = min(limit, due - now)
     }
 
-    for change in tasks.limit_waits(limit, () => tree.next()) else [] { @note(change) }
+    match tasks.limit_waits(limit, () => tree.next()) {
+      some(changes) => for change in changes { @note(change) }
+      none => if limit >= quiet_time { @arrivals.catch_up() }
+    }
   }
 }
 
