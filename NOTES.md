@@ -33,7 +33,7 @@
 - A file that's open for writing waits. An empty file gets a minute before it's rejected, and so
   does a malformed one of another user's, since Linux won't say whether that's still open.
 - A file or a folder that's out of reach is logged and left, and the round goes on. `watch` tries it
-  again every minute, and `round` exits with 1.
+  again every minute, and `round` exits with 1. Once it's picked up, it goes by its change time.
 - The day is the date in the time zone of `watch` or `round`. If the clock goes back, or had jumped
   ahead, the latest day seen goes on until the clock passes it. `cap` can give it more room.
 - Unused room doesn't carry over. A payment that's larger than the cap is held until a cap fits it.

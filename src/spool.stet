@@ -100,7 +100,7 @@ fn plan_moves(
 
   // A writer can set a file's modification time, but not its change time, which a rename sets too.
   files = find_files(office, edit leftovers).sorted_by(file => {
-    place = seen.place_of(file.path)
+    place = seen.place_of(file.path, file.metadata.changed.moment())
     (place.group, file.metadata.changed, place.number, file.path[..])
   })
 

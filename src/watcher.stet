@@ -76,8 +76,10 @@ pub fn run(edit office: Office, top: Path, gather: Duration) {
   var next = NextRound { gather }
   while not tasks.is_canceled() {
     day = office.today()
+    began = Clock.now()
     leftovers = tasks.uncanceled(forever, () => office.run_round(next.arrivals))
-    next = NextRound { gather }
+    stuck_at = if leftovers.stuck > 0 { some(began) } else { none }
+    next = NextRound { gather, arrivals: Arrivals.new(stuck_at) }
     if leftovers != spool.Leftovers {} { next.start_within(check_interval) }
     next.wait(edit tree, office, day)
   }
