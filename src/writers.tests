@@ -1,5 +1,6 @@
 // Senders that are still writing a file when a round gets to it.
 import io
+import sim
 import server/scenarios { main_host, wait }
 import ./machine { instruction, kill_round, names_in, paid, round, send }
 import ./main
@@ -44,5 +45,35 @@ test "a file that's being sent again when a crashed round's moves are finished i
     finish_writing(file, instruction("a", "60"))
     _ = round()
     expect paid() == "a" and names_in("rejected").is_empty()
+  })
+}
+
+test "whenever a sender starts to write, its payment is paid once, and nothing is rejected" {
+  set_time_limit(120s)
+  with_tool(() => {
+    _ = round()
+    whole = instruction("a", "60")
+    if each(true, false) { send("1", "a", "60") } else { send("1", "other", "1000") }
+
+    // Linux won't say whether another user's file is open.
+    if each(true, false) {
+      main_host().edit_disk(disk => { disk.user = 1000 })
+    }
+
+    written = each(0, 20)
+    operation = each(1..=240)
+    (_, begun) = sim.pause_at_file_operation(
+      operation,
+      1m,
+      () => round(),
+      _ => begin_writing("1/a", whole[..written]),
+    )
+
+    if operation == 240 { expect begun is none }  // So no operation was left out.
+    file = take begun else return
+    _ = round()
+    finish_writing(file, whole[written..])
+    _ = round()
+    expect paid() == "a" and names_in("rejected").is_empty() and names_in("intake").is_empty()
   })
 }
