@@ -31,7 +31,8 @@
   but they stay ahead of any folder that was moved in after theirs was made.
 - A file that arrives while a round is searching the spool may wait for the next round.
 - A file that's open for writing waits. An empty file gets a minute before it's rejected, and so
-  does a malformed one of another user's, since Linux won't say whether that's still open.
+  does a malformed one of another user's, since Linux won't say whether that's still open. One that's
+  opened again just as it's picked up waits in intake/, and `watch` looks at it every minute.
 - A file or a folder that's out of reach is logged and left, and the round goes on. `watch` tries it
   again every minute, and `round` exits with 1. Once it's picked up, it goes by its change time.
 - The day is the date in the time zone of `watch` or `round`. If the clock goes back, or had jumped

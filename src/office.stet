@@ -56,8 +56,8 @@ pub fn Office.run_round(edit self, seen: Arrivals = Arrivals.new()) -> spool.Lef
 
   @deliver()  // An earlier run may have been cut short.
 
-  leftovers = spool.pick_up(@folder, @journal.ledger.last_arrival, seen)
-  files = intake.list(@folder)
+  var leftovers = spool.pick_up(@folder, @journal.ledger.last_arrival, seen)
+  files = spool.finished_files(@folder, edit leftovers)
   batch = intake.read_batch(@folder, files, @journal.ledger)
 
   decisions = @decide(batch)

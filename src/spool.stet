@@ -76,14 +76,13 @@ fn find_files(office: io.Folder, edit leftovers: Leftovers) -> List<Found> {
   found
 }
 
-fn is_finished(office: io.Folder, file: Found) -> Bool {
-  if file.metadata.kind is not :file { return true }
+fn is_finished(office: io.Folder, path: Str, metadata: unix.Metadata, touched: Moment) -> Bool {
+  if metadata.kind is not :file { return true }
   now = Clock.now()
-  is_recent = now - time_to_finish < file.metadata.changed.moment() < now + time_to_finish
+  is_recent = now - time_to_finish < touched < now + time_to_finish
 
   // A new file has its name a moment before it counts as open.
-  if is_recent and file.metadata.size == 0 { return false }
-  path = "spool/{file.path}"
+  if is_recent and metadata.size == 0 { return false }
   if office.is_open_for_writing(path) is some(is_open) { return not is_open }
 
   // Linux won't say for another user's file. But no part of an instruction is valid by itself.
@@ -109,7 +108,8 @@ fn plan_moves(
   ready = if files.find_last_where(file => not file.is_fresh) is some(last) { last + 1 } else { 0 }
   leftovers.unfinished += files.size - ready
   for file in files[..ready] {
-    can_move = is_finished(office, file) catch e {
+    source = "spool/{file.path}"
+    can_move = is_finished(office, source, file.metadata, file.metadata.changed.moment()) catch e {
       leftovers.add_stuck(e)
       continue
     }
@@ -120,11 +120,7 @@ fn plan_moves(
     }
 
     name = intake.file_name(last_arrival + moves.size + 1, priority_of(file.path), file.path)
-    moves.push(Move {
-      source: "spool/{file.path}",
-      inode: file.metadata.inode,
-      target: "intake/{name}",
-    })
+    moves.push(Move { source, inode: file.metadata.inode, target: "intake/{name}" })
   }
 
   Plan { moves }
@@ -181,4 +177,20 @@ pub fn pick_up(
   }
 
   leftovers
+}
+
+// Returns the files in intake/ that can be read now. A sender may have opened one again between its
+// check and its move, and then it waits there for a later round.
+pub fn finished_files(office: io.Folder, edit leftovers: Leftovers) -> List<intake.File> {
+  files = intake.list(office)
+  finished = files.filter(file => {
+    path = "intake/{file.name}"
+    metadata = file_details.metadata_in(office, path) else fail office.error(path, :missing)
+
+    // The move has overwritten its change time.
+    is_finished(office, path, metadata, metadata.modified.moment())
+  })
+
+  leftovers.unfinished += files.size - finished.size
+  finished
 }
