@@ -1,5 +1,6 @@
 // Releases that a crash or a slow disk keeps from the outbox until a later day, or until the cap
 // has changed.
+import sim
 import server/scenarios {
   day, move_clock, power_loss, run_command, set_disk_fault, start_command, wait,
 }
@@ -139,5 +140,30 @@ test "if midnight comes during a round, the new day is charged for what hasn't g
       1 => ["a", "b", "for-60"]
       else => ["a", "b", "for-100"]
     }
+  })
+}
+
+test "a file that goes out after a pause over midnight takes up the new day's room" {
+  scenarios.run(main.main, autostart: false, () => {
+    _ = round()
+    send("1", "a", "100")
+
+    // Midnight comes while the file is in the outbox under its hidden name.
+    operation = each(1..=300)
+    (_, was_hidden) = sim.pause_at_file_operation(
+      operation,
+      1m,
+      () => round(),
+      _ => {
+        is_hidden = names_in("outbox") == [".000000000001.json"]
+        if is_hidden { move_clock(day) }
+        is_hidden
+      },
+    )
+
+    if was_hidden != true { return }
+    send("1", "b", "100")
+    _ = round()
+    expect collect() == ["a"]
   })
 }
