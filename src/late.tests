@@ -167,3 +167,33 @@ test "a file that goes out after a pause over midnight takes up the new day's ro
     expect collect() == ["a"]
   })
 }
+
+test "whichever file operation midnight comes at, the new day is charged for all that it pays" {
+  set_time_limit(120s)
+  scenarios.run(main.main, autostart: false, () => {
+    _ = round()
+    send("1", "a", "60")
+    send("1", "b", "40")
+    operation = each(1..=300)
+    (_, first_day) = sim.pause_at_file_operation(
+      operation,
+      1m,
+      () => round(),
+      _ => {
+        paid_count = order_names().size
+        move_clock(day)
+        paid_count
+      },
+    )
+
+    if operation == 300 { expect first_day is none }  // So no operation was left out.
+    paid_count = first_day else return
+    send_rivals()
+    _ = round()
+    expect collect() == match paid_count {
+      0 => ["a", "b"]
+      1 => ["a", "b", "for-60"]
+      else => ["a", "b", "for-100"]
+    }
+  })
+}
