@@ -7,9 +7,15 @@
   file's name, so that an upstream system can safely send a file again.
 - **Which day does a release belong to, if a crash or a slow round keeps it from the outbox until
   after midnight?** It's made once it's journaled, so it stays its own day's, and no later cap takes
-  it back. But the bank pays it on the day that it goes out, so it also takes up that day's room. It
-  goes even if it's more than that day's cap. The clock is read just before each file appears, so a
-  midnight that falls between those two steps leaves that one file uncharged.
+  it back. But the bank pays it on the day that it goes out, so it also takes up that day's room. A
+  file that may have appeared on either side of midnight is charged to both days. But if the program
+  also crashes before it has journaled that charge, that one file goes uncharged.
+- **Should late releases wait if they're more than the new day's cap?** Today they all go, which
+  breaks rule 1 as the bank sees it. Say the cap is raised to 3,000 for a day, and a round releases
+  that much and is killed. If it's restarted after midnight, 3,000 goes out under a cap of 100, and
+  even `cap 0` doesn't stop it. We follow the spec, where a lower cap doesn't apply to a release
+  that's been made. The alternative is to keep them from the outbox until a day has room, so that a
+  payment could be released and still unpaid for days.
 
 ## Rules that must always hold
 1. We never send out more in a day than that day's cap, as it stood at each release.

@@ -129,9 +129,12 @@ fn Office.change_cap(edit self, request: cap_request.Request, today: Date) {
   }
 }
 
-fn Office.update_day(edit self, today: Date) {
+// A new day is charged for the releases that are still on their way, and for `just_gone`.
+fn Office.update_day(edit self, today: Date, just_gone: Int? = none) {
   if today > @journal.ledger.day {
-    late = @journal.ledger.undelivered.filter(release => outbox.is_on_the_way(@folder, release))
+    late = @journal.ledger.undelivered.filter(
+      release => release.number == just_gone or outbox.is_on_the_way(@folder, release)
+    )
     @journal.add(:day_opened(today, late.sum(release => release.payment.amount())))
   }
 }
@@ -168,20 +171,24 @@ fn Office.deliver(edit self) {
   }
 
   // They wait until it has taken them.
-  claim before Journal.add(_, event) { event is not :delivered or outbox.deliver returned true }
+  claim before Journal.add(_, event) { event is not :delivered or outbox.deliver returned :done }
   claim if succeeds {
-    @journal.ledger.undelivered.is_empty() and (waiting.is_empty() or outbox.deliver returned true)
+    @journal.ledger.undelivered.is_empty() and (waiting.is_empty() or outbox.deliver returned :done)
   }
 
   if @journal.ledger.undelivered.is_empty() { return }
 
   // If midnight has passed since these releases, or passes while they're going out, the new day is
   // charged before any more of them go.
+  var just_gone: Int? = none
   loop {
-    @update_day(@today())
+    @update_day(@today(), just_gone)
     @journal.commit()
     ledger = @journal.ledger
-    if outbox.deliver(@folder, ledger.undelivered, () => @today() <= ledger.day) { break }
+    match outbox.deliver(@folder, ledger.undelivered, () => @today() <= ledger.day) {
+      :done => break
+      :out_of_time(number) => just_gone = number
+    }
   }
 
   @journal.add(:delivered)

@@ -87,9 +87,13 @@ pub fn is_on_the_way(office: io.Folder, release: Release) -> Bool {
   office.exists(staged_path(release)) or office.exists(hidden_path(release))
 }
 
+// `just_gone` is the number of a release whose file may have appeared after the time was up.
+pub type Outcome = done | out_of_time(just_gone: Int?)
+
 // Delivers the files of journaled releases, apart from those that have gone already. It asks
-// `may_go` just before each one appears, and returns false, leaving the rest, if the answer is no.
-pub fn deliver(office: io.Folder, releases: [Release], may_go: fn() -> Bool) -> Bool {
+// `is_in_time` just before and just after each one appears, and leaves the rest if the answer is
+// no.
+pub fn deliver(office: io.Folder, releases: [Release], is_in_time: fn() -> Bool) -> Outcome {
   for release in releases {
     if office.exists(staged_path(release)) and not office.exists(hidden_path(release)) {
       office.rename_new(staged_path(release), hidden_path(release), durable: false)
@@ -104,13 +108,14 @@ pub fn deliver(office: io.Folder, releases: [Release], may_go: fn() -> Bool) -> 
 
   for release in releases {
     if office.exists(hidden_path(release)) {
-      if not may_go() { return false }
+      if not is_in_time() { return :out_of_time(none) }
       office.rename_new(hidden_path(release), "outbox/{file_name(release)}", durable: false)
+      if not is_in_time() { return :out_of_time(release.number) }
     }
 
     // With one sync for all, a power failure could hide an earlier release and keep a later one.
     office.sync("outbox")
   }
 
-  true
+  :done
 }
