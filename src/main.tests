@@ -128,3 +128,12 @@ test "the outbox's file has the instruction's own payee, amount and reference" {
       """
   })
 }
+
+test "one long id doesn't make every line of status long" {
+  with_tool(() => {
+    for id in ["a", "b", "c"] { send("1", id, "1") }
+    send_file("1/long", instruction("x".repeat(10_000), "1"))
+    _ = round()
+    expect run_command("status office --all").stdout.size < 11_000
+  })
+}
