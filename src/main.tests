@@ -137,3 +137,27 @@ test "one long id doesn't make every line of status long" {
     expect run_command("status office --all").stdout.size < 11_000
   })
 }
+
+test "whatever is long in a file, status grows by no more than that file and a line" {
+  with_tool(() => {
+    for id in ["a", "b", "c"] { send("1", id, each("1", "1000")) }
+    send_file("1/bad", "nonsense")
+    _ = round()
+    before = run_command("status office --all").stdout
+
+    long = "x".repeat(10_000)
+    contents = each(
+      instruction(long, "1"),
+      instruction(long, "1000"),
+      instruction("d", "\"{long}\""),
+      instruction("d", "1,\"reference\":\"{long}\""),
+      instruction("d", "1,\"{long}\":1,\"{long}\":2"),
+      instruction("d", "1").replace("Ann", long),
+    )
+    send_file("1/{each("d", "d".repeat(255))}", contents)
+    _ = round()
+    after = run_command("status office --all").stdout
+    expect after.lines().size == before.lines().size + 1
+    expect after.size <= before.size + contents.size + 400
+  })
+}
