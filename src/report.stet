@@ -35,8 +35,35 @@ pub fn log_round(batch: Batch, decisions: [Event], ledger: Ledger) {
   ])
 }
 
-fn payment_row(state: Str, payment: Payment, note: Str) -> List<Text> {
-  [state, "{payment.priority}", "{payment.amount()}", payment.id(), note]
+// A wider id or file name pushes its own note along, and doesn't widen the other rows.
+const max_aligned_width = 80
+
+data Row { state: Text, priority: Text = "", amount: Text = "", name: Text, note: Text = "" }
+
+fn payment_row(state: Str, payment: Payment, note: Str) -> Row {
+  Row {
+    state,
+    priority: "{payment.priority}",
+    amount: "{payment.amount()}",
+    name: payment.id(),
+    note,
+  }
+}
+
+fn format_rows(rows: [Row]) -> Text {
+  widths = rows.map(row => unicode.display_width(row.name))
+  width = widths.filter(each => each <= max_aligned_width).max() else 0
+  cells: List<List<Text>> = rows.map(row => {
+    rest = if row.note.is_empty() {
+      row.name
+    } else {
+      "{unicode.pad_end(row.name, width)}  {row.note}"
+    }
+
+    [row.state, row.priority, row.amount, rest]
+  })
+
+  unicode.format_table(cells, [:left, :right, :right])
 }
 
 // The holds are listed in the order of their turns. With `shows_all`, so is all that's finished.
@@ -50,7 +77,7 @@ pub fn status(ledger: Ledger, request: Request?, shows_all: Bool) -> Text {
     text.add("a cap of {change.cap} is waiting for the next round\n")
   }
 
-  var rows = List<List<Text>>()
+  var rows = List<Row>()
   for payment in ledger.held.values().sorted_by(each => (each.priority, each.arrival)) {
     rows.push(payment_row("held", payment, ""))
   }
@@ -61,11 +88,11 @@ pub fn status(ledger: Ledger, request: Request?, shows_all: Bool) -> Text {
     }
 
     for name, rejection in ledger.rejected {
-      rows.push(["rejected", "", "", name, rejection.reason])
+      rows.push(Row { state: "rejected", name, note: rejection.reason })
     }
   }
 
   if rows.is_empty() { return text }
-  rows.insert(0, ["STATE", "PRIORITY", "AMOUNT", "ID OR FILE"])
-  text + unicode.format_table(rows, [:left, :right, :right])
+  rows.insert(0, Row { state: "STATE", priority: "PRIORITY", amount: "AMOUNT", name: "ID OR FILE" })
+  text + format_rows(rows)
 }
