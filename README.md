@@ -62,6 +62,7 @@ Of a round, given the files that it has picked up and what they were read to say
 - The ledger accepts all that a round decides.
 
 Of the steps within one run:
+- The ledger changes only by replaying the journal, or by an event that's queued for its next write.
 - A release is staged before it's journaled. The outbox is given just the waiting releases, only
   after the journal's write has succeeded, and a delivery is only recorded after it has finished.
 - A picked-up file or an operator's request is only cleared away after its round is journaled.
@@ -78,11 +79,12 @@ breaks them is refused. So is one with fewer records than journal.count says.
 ## What's only tested
 Everything else to do with files and time: finding files, telling a valid instruction from a
 malformed one, the order of arrival, which day it is, which cap an operator or `--cap` has set, which
-releases count as late, that a restart gets the same ledger back, and the moves that deliver each
-release once.
+releases count as late, that a restart gets the same ledger back, that journal.count keeps up with
+the journal, and the moves that deliver each release once.
 
 The tests compare the whole program with a model of the spec, over generated runs of payments,
 repeats, clashing ids, malformed files, caps, days, kills and power cuts, and check that each file
 ends in one state. Others simulate kills, power cuts and disk failures throughout a round, and delay
-releases over one or two midnights and a change of cap. The scripts in test/ use real files and
-kills, with several senders at once.
+releases over one or two midnights and a change of cap. They also damage and restore the journal, and
+have files arrive, senders write and midnight come at each file operation of a round. The scripts in
+test/ use real files and kills, with several senders at once.

@@ -119,10 +119,12 @@ pub fn Journal.add_in_turn(edit self, events: [Event]) {
   proved require @ledger.accepts_in_turn(events)
 
   claim @ledger.follows(old @ledger, events)
+  claim @uncommitted == old @uncommitted + events
 
   spec first = @ledger
   for at, event in events {
     invariant @ledger.follows(first, events[..at])
+    invariant @uncommitted == old @uncommitted + events[..at]
     invariant every i in at..events.size {
       if events[i] is :released(payment) | :held(payment) {
         @ledger.held.get(payment.id()) == first.held.get(payment.id())

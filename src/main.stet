@@ -8,15 +8,19 @@ import zone
 import ./cap_request
 import ./intake
 import ./journal
-import ./ledger { Cap }
+import ./ledger { Cap, Ledger }
 import ./office { Office }
 import ./outbox
 import ./report
 import ./watcher
 
-// There's no way to pay, or to clear a file away, but those that office.stet has claims about.
+// These are only called where office.stet has claims about them.
 claim never uses outbox.deliver except [Office.deliver]
 claim never uses intake.clear except [Office.run_round]
+claim never uses cap_request.remove except [Office.decide]
+
+// The ledger only changes by an event that's read from the journal, or queued for its next write.
+claim never uses Ledger.apply except [journal.Journal.add, journal.replay]
 
 // Releases payments by priority, under a daily cap.
 data Payout { command: Command }
