@@ -58,9 +58,18 @@ instruction linked 1 > elsewhere
 ln elsewhere office/spool/1/linked
 expect_paid "b c a z y x d slow linked"
 
+# A file in a folder that was made while the watch was stopped doesn't get the folder's place.
+kill -STOP $watcher
+mkdir office/spool/1/today
+send 1 first 1
+sleep 0.1
+send 1/today second 1
+kill -CONT $watcher
+expect_paid "b c a z y x d slow linked first second"
+
 kill -TERM $watcher
 status=0
 wait $watcher || status=$?
 trap - EXIT
 test $status = 143  # This is how the shell reports SIGTERM.
-"$PROGRAM" status office | grep -q 'cap 1000.00, released 166.00, room 834.00'
+"$PROGRAM" status office | grep -q 'cap 1000.00, released 168.00, room 832.00'

@@ -9,12 +9,16 @@ PROGRAM = os.environ["PROGRAM"]
 FILES = 20_000
 PER_FOLDER = 3_000
 
-os.makedirs("office/spool/1")
+# The folders are there from the start, since in a new one, files of one clock tick have no order.
+for folder in range(FILES // PER_FOLDER + 1):
+    os.makedirs(f"office/spool/1/{folder}")
+
 ids = [f"p{n:05}" for n in range(FILES)]
 
 # With no room everything is held, and status lists the holds in the order of their turns.
+command = [PROGRAM, "watch", "office", "--cap", "0", "--gather", "20ms"]
 with open("log", "w") as log:
-    watcher = subprocess.Popen([PROGRAM, "watch", "office", "--cap", "0", "--gather", "20ms"], stderr=log)
+    watcher = subprocess.Popen(command, stderr=log)
 
 
 def wait_for_log(text):
@@ -27,9 +31,7 @@ def wait_for_log(text):
 try:
     wait_for_log("info: round")
     for n, payment_id in enumerate(ids):
-        folder = f"office/spool/1/{n // PER_FOLDER}"
-        os.makedirs(folder, exist_ok=True)
-        with open(f"{folder}/{payment_id}", "x") as file:
+        with open(f"office/spool/1/{n // PER_FOLDER}/{payment_id}", "x") as file:
             json.dump({"id": payment_id, "payee": "Ann", "amount": 1}, file)
     wait_for_log(f"held={FILES} ")
 finally:
