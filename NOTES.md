@@ -3,6 +3,7 @@
 ## Open questions about the spec
 - **When does a file in the spool become a payment with a state?** We take it to be when a round
   picks it up. That same round releases, holds or rejects it, so there's no fourth, waiting state.
+  Only a file that a sender is writing again has to wait, since it isn't an instruction yet.
 - **What makes two files the same payment?** We take it to be an `id` inside the file, and not the
   file's name, so that an upstream system can safely send a file again.
 - **Which day does a release belong to, if a crash or a slow round keeps it from the outbox until
@@ -37,8 +38,9 @@
   but they stay ahead of any folder that was moved in after theirs was made.
 - A file that arrives while a round is searching the spool may wait for the next round.
 - A file that's open for writing waits. An empty file gets a minute before it's rejected, and so
-  does a malformed one of another user's, since Linux won't say whether that's still open. One that's
-  opened again just as it's picked up waits in intake/, and `watch` looks at it every minute.
+  does a malformed one of another user's, since Linux won't say whether that's still open.
+- A file that's opened again just as it's picked up waits in intake/ until it's finished, and keeps
+  its place. `watch` looks at it every minute.
 - A file or a folder that's out of reach is logged and left, and the round goes on. `watch` tries it
   again every minute, and `round` exits with 1. Once it's picked up, it goes by its change time.
 - The day is the date in the time zone of `watch` or `round`. If the clock goes back, or had jumped

@@ -32,8 +32,8 @@ All of it has to be on one local file system.
 | intake/, staging/ | A round's work in progress. Leave them alone, even after a crash. |
 
 **A journal that's behind its count,** as a restored backup may be, is refused. It would pay again
-what it doesn't know was paid. Removing journal.count accepts it as it is, so check its holds and its
-day's total against the bank first. Nothing can tell if the whole office is restored.
+what it doesn't know was paid. Removing journal.count accepts it as it is, so check its holds and
+its day's total against the bank first. Nothing can tell if the whole office is restored.
 
 **Senders** give each payment an `id` that's never used for another, a `payee`, a positive `amount`
 in whole cents, and optionally a `reference`. It's safe to send a file again. A name that begins
@@ -85,6 +85,6 @@ the journal, and the moves that deliver each release once.
 The tests compare the whole program with a model of the spec, over generated runs of payments,
 repeats, clashing ids, malformed files, caps, days, kills and power cuts, and check that each file
 ends in one state. Others simulate kills, power cuts and disk failures throughout a round, and delay
-releases over one or two midnights and a change of cap. They also damage and restore the journal, and
-have files arrive, senders write and midnight come at each file operation of a round. The scripts in
-test/ use real files and kills, with several senders at once.
+releases over one or two midnights and a change of cap. They also damage and restore the journal,
+and have files arrive, senders write and midnight come at each file operation of a round. The
+scripts in test/ use real files and kills, with several senders at once.
