@@ -1,31 +1,28 @@
 # Notes
 
 ## Open questions about the spec
-- **When does a file in the spool become a payment with a state?** We take it to be when a round
-  picks it up. That same round releases, holds or rejects it, so there's no fourth, waiting state.
+There are none. The owner has settled the earlier ones:
+- **A file gets its state when a round picks it up.** That same round releases, holds or rejects it.
   Only a file that a sender is writing again has to wait, since it isn't an instruction yet.
-- **What makes two files the same payment?** We take it to be an `id` inside the file, and not the
-  file's name, so that an upstream system can safely send a file again.
-- **Which day does a release belong to, if a crash or a slow round keeps it from the outbox until
-  after midnight?** It's made once it's journaled, so it stays its own day's, and no later cap takes
-  it back. But the bank pays it on the day that it goes out, so it also takes up that day's room. A
-  file that may have appeared on either side of midnight is charged to both days. But if the program
-  also crashes before it has journaled that charge, that one file goes uncharged.
-- **Should late releases wait if they're more than the new day's cap?** Today they all go, which
-  breaks rule 1 as the bank sees it. Say the cap is raised to 3,000 for a day, and a round releases
-  that much and is killed. If it's restarted after midnight, 3,000 goes out under a cap of 100, and
-  even `cap 0` doesn't stop it. We follow the spec, where a lower cap doesn't apply to a release
-  that's been made. The alternative is to keep them from the outbox until a day has room, so that a
-  payment could be released and still unpaid for days.
+- **The `id` inside a file tells payments apart,** and not the file's name.
+- **A release is made once it's journaled.** If a crash or a slow round keeps it from the outbox
+  until after midnight, it stays its own day's, and takes up the new day's room too. A file that may
+  have appeared on either side of midnight is charged to both days, unless the program also crashes
+  before it has journaled that charge.
+- **Late releases all go,** even past the new day's cap or its reserves.
 
 ## Rules that must always hold
-1. We never send out more in a day than that day's cap, as it stood at each release.
+1. A day's releases never pass that day's cap, as it stood at each release. A release is made when
+   it's journaled, and belongs to that day even if it reaches the outbox on a later one.
 2. Nobody is paid twice, whatever crashes and however often we restart.
-3. A payment is held only if it's more than the room that was left when its turn came.
+3. A payment is held only if it's more than the room that was open to it when its turn came. That's
+   the day's room, less all that's kept for more urgent priorities.
 4. No payment is forgotten: each is released, held or rejected, and only one of those.
 5. Payments take their turns by priority, and then by arrival, so yesterday's holds go ahead of
    today's arrivals of the same priority.
 6. A payment reaches the outbox only after the journal has its release on disk.
+7. No release takes room that's being kept for a more urgent priority, even across crashes and
+   restarts.
 
 ## Other rules
 - A file that repeats an earlier payment's instruction is logged and removed. The payment keeps its
@@ -49,7 +46,22 @@
 - `cap` works whether or not `watch` is running. Once it returns, no release is made under the
   earlier cap. If no round runs for the rest of that day, the change lapses.
 - A restart with another `--cap` takes effect at once, unless an operator has set that day's cap.
+- A reserve keeps its amount less the day's releases of exactly its priority, even those from before
+  it was set, and never less than 0. An earlier day's late releases use up no reserve.
+- Reserves may add up to more than the cap. They never add room or undo a release.
+- A reserve keeps nothing from its time until the day ends, and `watch` runs a round at that time.
+  A time that the clocks show twice comes the first time, and one that they skip comes as they jump.
+- Once a round has seen a reserve's time come, setting the clock back doesn't bring it back. Giving
+  it again with `reserve` does.
+- `--reserve` applies afresh every day. A restart with other ones, or none, takes effect at once,
+  except for a priority that an operator has set that day, even to 0.
+- `reserve` replaces one priority's amount and time for the rest of the day, and works as `cap`
+  does. Changes to different priorities, and to the cap, all count.
+- A reserve that's badly written, or a priority that's given twice, exits with 2 and changes
+  nothing. A time has two digits on each side of its colon.
+- `status` says that a hold is `behind a reserve` if it fits the day's room, but not the room that's
+  open to it. One that fits both, on a day that has had no round yet, has no note.
 - Only one `watch` or `round` runs in an office at a time. `status` shows it as of the last round.
-- Nothing is released if the journal is missing or damaged, or if journal.count or cap.json is
-  damaged.
+- Nothing is released if the journal is missing or damaged, or if journal.count, cap.json or a
+  reserve-N.json is damaged.
 - Ids are remembered for good, so the journal and the program's memory grow with each payment.
