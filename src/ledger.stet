@@ -3,6 +3,7 @@
 import bytes { Bytes }
 import time { Date }
 import ./payment { Instruction, Money, Payment }
+import ./reserve { Reserve, Reserves }
 
 pub type Cap = Money where it >= 0, "can't be negative"
 
@@ -18,6 +19,7 @@ pub type Event =
   | held(Payment)
   | rejected(Rejection)
   | delivered  // Every release so far has reached the outbox.
+  | daily_reserve_set(Reserve)
 
 pub Event is Bytes
 
@@ -31,6 +33,7 @@ pub type Ledger {
   pub readonly spent: Cap = 0,
   // The bank pays late releases from this day's funds, so they take up its room too.
   pub readonly late: Cap = 0,
+  pub readonly reserves: Reserves = Reserves.new(),
   // These two are keyed by the payment's id.
   pub readonly held: Map<Text, Payment> = Map(),
   pub readonly released: Map<Text, Release> = Map(),
@@ -77,6 +80,11 @@ pub fn Ledger.room(self) -> Money {
   if @spent < available { available - @spent } else { 0 }
 }
 
+// The day's room, less all that's kept for more urgent priorities.
+pub fn Ledger.open_to(self, payment: Payment) -> Money {
+  @reserves.open_to(payment.priority, @room())
+}
+
 // The outbox is never asked for a payment that wasn't released, or for one id or number twice.
 pub proof fn undelivered_are_distinct_releases(ledger: Ledger) {
   claim every release in ledger.undelivered { ledger.released.get(release.payment.id()) == release }
@@ -101,11 +109,12 @@ pub spec fn Ledger.accepts(self, event: Event) -> Bool {
   match event {
     :day_opened(day, _) => day > @day
     :released(payment) => {
-      payment.amount() <= @room() and (@is_new(payment.id()) or @held.get(payment.id()) == payment)
+      payment.amount() <= @open_to(payment)
+        and (@is_new(payment.id()) or @held.get(payment.id()) == payment)
     }
-    :held(payment) => payment.amount() > @room() and @is_new(payment.id())
+    :held(payment) => payment.amount() > @open_to(payment) and @is_new(payment.id())
     :rejected(rejection) => not @rejected.has(rejection.file_name)
-    :daily_cap_set(_) | :cap_changed(_) | :delivered => true
+    :daily_cap_set(_) | :cap_changed(_) | :delivered | :daily_reserve_set(_) => true
   }
 }
 
@@ -179,11 +188,11 @@ pub fn Ledger.apply(edit self, event: Event) -> Bool {
 
   // A new payment is released if it fits and held if it doesn't, and never the other way around.
   claim if event is :released(payment) and (old self).find(payment.id()) is none {
-    result == (payment.amount() <= (old self).room())
+    result == (payment.amount() <= (old self).open_to(payment))
   }
 
   claim if event is :held(payment) and (old self).find(payment.id()) is none {
-    result == (payment.amount() > (old self).room())
+    result == (payment.amount() > (old self).open_to(payment))
       and result == (@held.get(payment.id()) == payment)
   }
 
@@ -194,7 +203,7 @@ pub fn Ledger.apply(edit self, event: Event) -> Bool {
 
   // A hold is released once it fits.
   claim if event is :released(payment) and (old @held).get(payment.id()) == payment {
-    result == (payment.amount() <= (old self).room())
+    result == (payment.amount() <= (old self).open_to(payment))
   }
 
   // A rejection is recorded as it was asked for, and lasts.
@@ -248,21 +257,23 @@ pub fn Ledger.apply(edit self, event: Event) -> Bool {
       @changed_cap = none
       @spent = 0
       @late = late
+      @reserves.start_day()
     }
     :daily_cap_set(cap) => @daily_cap = cap
     :cap_changed(cap) => @changed_cap = cap
     :released(payment) => {
-      if payment.amount() > @room() or @released.has(payment.id()) { return false }
+      if payment.amount() > @open_to(payment) or @released.has(payment.id()) { return false }
       if @held.get(payment.id()) is some(waiting) and waiting != payment { return false }
       _ = @held.swap_remove(payment.id())
       release = Release { number: @released.size + 1, day: @day, payment }
       @released[payment.id()] = release
       @undelivered.push(release)
       @spent += payment.amount()
+      @reserves.count_release(payment)
       @last_arrival = max(@last_arrival, payment.arrival)
     }
     :held(payment) => {
-      if payment.amount() <= @room() or @find(payment.id()) is not none { return false }
+      if payment.amount() <= @open_to(payment) or @find(payment.id()) is not none { return false }
       @held[payment.id()] = payment
       @last_arrival = max(@last_arrival, payment.arrival)
     }
@@ -272,6 +283,7 @@ pub fn Ledger.apply(edit self, event: Event) -> Bool {
       @last_arrival = max(@last_arrival, rejection.arrival)
     }
     :delivered => @undelivered.clear()
+    :daily_reserve_set(reserve) => @reserves.set_daily(reserve)
   }
 
   true

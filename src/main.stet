@@ -12,6 +12,7 @@ import ./ledger { Cap, Ledger }
 import ./office { Office }
 import ./outbox
 import ./report
+import ./reserve { Reserve }
 import ./watcher
 
 // These are only called where office.stet has claims about them.
@@ -32,14 +33,21 @@ type Command =
   | status(folder: cli.File, StatusOptions)  // show the day's room and the holds
 
 data WatchOptions {
-  cap: Cap,             // the most that may be released in a day
+  cap: Cap,  // the most that may be released in a day
+  reserves: DailyReserves,  // keep room back each day, as PRIORITY=AMOUNT
   gather: Gather = 5s,  // how long a round waits after an arrival, for others to compete with it
 }
 
 type Gather = Duration where it >= 0s
+type DailyReserves = List<Reserve> where has_each_priority_once(it), "has a priority twice"
+
+fn has_each_priority_once(reserves: [Reserve]) -> Bool {
+  Set.of(reserves.map(reserve => reserve.priority)).size == reserves.size
+}
 
 data RoundOptions {
-  cap: Cap,  // the most that may be released in a day
+  cap: Cap,                 // the most that may be released in a day
+  reserves: DailyReserves,  // keep room back each day, as PRIORITY=AMOUNT
 }
 
 data StatusOptions {
@@ -47,19 +55,23 @@ data StatusOptions {
 }
 
 Payout is cli.Cli { command as "COMMAND" }
-WatchOptions is cli.Cli { cap as "--cap AMOUNT", gather as "--gather DURATION" }
-RoundOptions is cli.Cli { cap as "--cap AMOUNT" }
+
+WatchOptions is cli.Cli {
+  cap as "--cap AMOUNT", reserves as "--reserve RESERVE", gather as "--gather DURATION"
+}
+
+RoundOptions is cli.Cli { cap as "--cap AMOUNT", reserves as "--reserve RESERVE" }
 StatusOptions is cli.Cli
 
-fn open_office(top: Path, daily_cap: Cap) -> Office {
+fn open_office(top: Path, daily_cap: Cap, daily_reserves: [Reserve]) -> Office {
   local_zone = zone.local(system.time_zone())
-  Office.open(top, daily_cap, local_zone) catch error.Error { cause: :busy, .. } {
+  Office.open(top, daily_cap, daily_reserves, local_zone) catch error.Error { cause: :busy, .. } {
     fail error.other("another payout is releasing from {top.display()}")
   }
 }
 
 fn watch(top: Path, options: WatchOptions) {
-  var opened = open_office(top, options.cap)
+  var opened = open_office(top, options.cap, options.reserves)
 
   // A round that takes longer than this to finish is killed, and the next run finishes it.
   (_, received) = sockets.until_signal([:int, :term], 30s, () => {
@@ -87,7 +99,7 @@ fn run(command: Command) {
   match command {
     :watch(folder, options) => watch(folder.path(), options)
     :round(folder, options) => {
-      var opened = open_office(folder.path(), options.cap)
+      var opened = open_office(folder.path(), options.cap, options.reserves)
       if opened.run_round().stuck > 0 { fail error.other("some files couldn't be picked up") }
     }
     :cap(folder, amount) => change_cap(folder.path(), amount)

@@ -12,16 +12,28 @@ import ./journal { Journal }
 import ./ledger { Cap, Event }
 import ./outbox
 import ./report
+import ./reserve { Reserve }
 import ./round
 import ./spool
 
-pub unique type Office { folder: io.Folder, journal: Journal, daily_cap: Cap, zone: Zone }
+pub unique type Office {
+  folder: io.Folder,
+  journal: Journal,
+  daily_cap: Cap,
+  daily_reserves: List<Reserve>,
+  zone: Zone,
+}
 
 pub fn has_journal(folder: io.Folder) -> Bool {
   folder.exists("journal") and not folder.list_names("journal").is_empty()
 }
 
-pub fn Office.open(top: Path, daily_cap: Cap, take local_zone: Zone) -> Office {
+pub fn Office.open(
+  top: Path,
+  daily_cap: Cap,
+  daily_reserves: [Reserve],
+  take local_zone: Zone,
+) -> Office {
   folder = io.Folder.open_or_create(top)
 
   // A new journal would forget the holds, and what has been paid. staging/ is only made after it.
@@ -33,7 +45,7 @@ pub fn Office.open(top: Path, daily_cap: Cap, take local_zone: Zone) -> Office {
   opened = Journal.open(top)
   outbox.prepare(folder, opened.ledger.released.size)
   for name in ["spool", "intake", "rejected"] { folder.make_folders(name) }
-  Office { folder, journal: opened, daily_cap, zone: local_zone }
+  Office { folder, journal: opened, daily_cap, daily_reserves, zone: local_zone }
 }
 
 pub fn Office.today(self) -> Date { @zone.to_local(Clock.now()).date }
@@ -68,8 +80,8 @@ pub fn Office.run_round(edit self, seen: Arrivals = Arrivals.new()) -> spool.Lef
   leftovers
 }
 
-// Decides the round under the cap as it now stands, and journals that. Returns its releases and
-// holds.
+// Decides the round under the cap and the reserves as they now stand, and journals that. Returns
+// its releases and holds.
 fn Office.decide(edit self, batch: intake.Batch) -> List<Event> {
   proved require batch.is_new_to(@journal.ledger) and @journal.ledger.undelivered.is_empty()
 
@@ -96,7 +108,7 @@ fn Office.decide(edit self, batch: intake.Batch) -> List<Event> {
   }
 
   claim if succeeds {
-    every _, payment in @journal.ledger.held { payment.amount() > @journal.ledger.room() }
+    every _, payment in @journal.ledger.held { payment.amount() > @journal.ledger.open_to(payment) }
   }
 
   _lock = cap_request.lock(@folder)
@@ -111,6 +123,7 @@ fn Office.decide(edit self, batch: intake.Batch) -> List<Event> {
   if @journal.ledger.daily_cap != @daily_cap { @journal.add(:daily_cap_set(@daily_cap)) }
   request = cap_request.load(@folder)
   if request is some(change) { @change_cap(change, today) }
+  @update_reserves()
 
   @journal.add_rejections(batch.rejections)
   prove round.are_new(batch.arrivals.values(), @journal.ledger)
@@ -126,6 +139,12 @@ fn Office.change_cap(edit self, request: cap_request.Request, today: Date) {
   } else {
     @journal.add(:cap_changed(request.cap))
     logging.info("the cap is changed for the rest of the day", [("cap", "{request.cap}")])
+  }
+}
+
+fn Office.update_reserves(edit self) {
+  for reserve in @journal.ledger.reserves.changes_to(@daily_reserves) {
+    @journal.add(:daily_reserve_set(reserve))
   }
 }
 

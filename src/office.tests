@@ -6,7 +6,7 @@ with Fs, Disk, FileInfo, FileControl = FakeDisk.new(), Log = FakeLog.new()
 const first_order =
   `{"release":1,"day":"2027-03-01","priority":1,"id":"a","payee":"Ann","amount":60.00}`
 
-fn open_office() -> Office { Office.open("office", 100, Zone.new_utc()) }
+fn open_office() -> Office { Office.open("office", 100, [], Zone.new_utc()) }
 
 fn with_two_releases() -> Office {
   var office = open_office()

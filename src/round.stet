@@ -1,6 +1,7 @@
 // A release round: whose turn comes when, and which payments fit.
 import ./ledger { Event, Ledger, cents_of, id_of }
 import ./payment { Money, Payment }
+import ./reserve { Reserves }
 
 // What a round decides for one payment.
 pub data Turn { payment: Payment, is_released: Bool }
@@ -14,7 +15,7 @@ spec fn cents_released(turns: [Turn]) -> Int {
   turns.sum(turn => if turn.is_released { turn.payment.instruction.amount.units } else { 0 })
 }
 
-pub fn plan(payments: [Payment], room: Money) -> List<Turn> {
+pub fn plan(payments: [Payment], room: Money, reserves: Reserves = Reserves.new()) -> List<Turn> {
   // Each payment gets one turn, by priority and then by arrival.
   claim is_permutation(result.map(turn => turn.payment), payments)
   claim every j in 0..result.size {
@@ -33,12 +34,16 @@ pub fn plan(payments: [Payment], room: Money) -> List<Turn> {
   }
 
   queue = payments.sorted_by(each => (each.priority, each.arrival))
-  var turns = List<Turn>(), left = room
+  var turns = List<Turn>(), left = room, unused = copy reserves
   for at, payment in queue {
     invariant turns.map(turn => turn.payment) == queue[..at]
 
-    is_released = payment.amount() <= left
-    if is_released { left -= payment.amount() }
+    is_released = payment.amount() <= unused.open_to(payment.priority, left)
+    if is_released {
+      left -= payment.amount()
+      unused.count_release(payment)
+    }
+
     turns.push(Turn { payment, is_released })
   }
 
@@ -121,7 +126,7 @@ pub fn decide(ledger: Ledger, arrivals: [Payment]) -> List<Event> {
   claim if are_new(arrivals, ledger) { ledger.accepts_in_turn(result) }
 
   waiting = ledger.held.values() + arrivals
-  turns = plan(waiting, ledger.room())
+  turns = plan(waiting, ledger.room(), ledger.reserves)
 
   // Sorting loses no payment, and repeats no id.
   proof permutation_has_same_items(turns.map(turn => turn.payment), waiting)
