@@ -1,10 +1,12 @@
 // What operators are told.
 import logging
+import system
 import unicode
 import ./cap_request { Request }
 import ./intake { Batch }
 import ./ledger { Event, Ledger }
 import ./payment { Payment }
+import ./reserve { Reserves }
 
 fn log_payment(message: LogLine, payment: Payment) {
   logging.info(message, [
@@ -12,6 +14,12 @@ fn log_payment(message: LogLine, payment: Payment) {
     ("amount", "{payment.amount()}"),
     ("priority", "{payment.priority}"),
   ])
+}
+
+// This may be more than any Money holds.
+fn total_kept(reserves: Reserves) -> LogLine {
+  cents = reserves.list().sum(reserve => i128(reserves.kept(reserve).units))
+  system.unquoted_line("{cents / 100}.{Int(cents % 100).zero_pad(2)}")
 }
 
 // A hold gets a line of its own when it begins, and is counted in each round while it lasts.
@@ -26,13 +34,16 @@ pub fn log_round(batch: Batch, decisions: [Event], ledger: Ledger) {
     if decision is :held(payment) { log_payment("held", payment) }
   }
 
-  logging.info("round", [
+  var fields: List<(LogLine, LogLine)> = [
     ("day", "{ledger.day}"),
     ("released", "{decisions.count(decision => decision is :released(_))}"),
     ("held", "{ledger.held.size}"),
     ("cap", "{ledger.cap()}"),
     ("room", "{ledger.room()}"),
-  ])
+  ]
+  if not ledger.reserves.list().is_empty() { fields.push(("kept", total_kept(ledger.reserves))) }
+
+  logging.info("round", fields)
 }
 
 // A wider id or file name pushes its own note along, and doesn't widen the other rows.
@@ -77,9 +88,15 @@ pub fn status(ledger: Ledger, request: Request?, shows_all: Bool) -> Text {
     text.add("a cap of {change.cap} is waiting for the next round\n")
   }
 
+  for reserve in ledger.reserves.list() {
+    kept = ledger.reserves.kept(reserve)
+    text.add("priority {reserve.priority}: reserve {reserve.amount}, kept {kept}\n")
+  }
+
   var rows = List<Row>()
   for payment in ledger.held.values().sorted_by(each => (each.priority, each.arrival)) {
-    rows.push(payment_row("held", payment, ""))
+    is_behind_reserve = ledger.open_to(payment) < payment.amount() <= ledger.room()
+    rows.push(payment_row("held", payment, if is_behind_reserve { "behind a reserve" } else { "" }))
   }
 
   if shows_all {

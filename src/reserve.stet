@@ -33,6 +33,11 @@ pub type Reserves {
 
 pub fn Reserves.new() -> Reserves { Reserves {} }
 
+// The reserves that aren't 0, by priority.
+pub fn Reserves.list(self) -> List<Reserve> {
+  @in_force.values().filter(each => each.amount > 0).sorted_by(each => each.priority)
+}
+
 pub fn Reserves.spent_at(self, priority: Int) -> Cap { @spent.get(priority) else 0 }
 
 pub fn Reserves.kept(self, reserve: Reserve) -> Cap {

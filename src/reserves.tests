@@ -13,15 +13,43 @@ fn round_with(reserves: Str) -> Text {
   round("1000" + reserves.words().map(reserve => " --reserve {reserve}").join(""))
 }
 
+fn status() -> Text { run_command("status office").stdout }
+
 test "routine payments leave room for the payroll" {
   with_tool(() => {
     for n in 1..=9 { send("3", "r{n}", "100") }
-    _ = round_with("1=800")
+    expect round_with("1=800").ends_with("held=7 cap=1000.00 room=800.00 kept=800.00\n")
     expect paid() == "r1 r2"
+    expect status() == """
+      2027-03-01: cap 1000.00, released 200.00, room 800.00
+      priority 1: reserve 800.00, kept 800.00
+      STATE  PRIORITY  AMOUNT  ID OR FILE
+      held          3  100.00  r3          behind a reserve
+      held          3  100.00  r4          behind a reserve
+      held          3  100.00  r5          behind a reserve
+      held          3  100.00  r6          behind a reserve
+      held          3  100.00  r7          behind a reserve
+      held          3  100.00  r8          behind a reserve
+      held          3  100.00  r9          behind a reserve
+
+      """
 
     send("1", "payroll", "800")
-    _ = round_with("1=800")
+    expect round_with("1=800").ends_with("room=0.00 kept=0.00\n")
     expect paid() == "r1 r2 payroll"
+    expect status() == """
+      2027-03-01: cap 1000.00, released 1000.00, room 0.00
+      priority 1: reserve 800.00, kept 0.00
+      STATE  PRIORITY  AMOUNT  ID OR FILE
+      held          3  100.00  r3
+      held          3  100.00  r4
+      held          3  100.00  r5
+      held          3  100.00  r6
+      held          3  100.00  r7
+      held          3  100.00  r8
+      held          3  100.00  r9
+
+      """
   })
 }
 
@@ -31,8 +59,17 @@ test "each payment is kept from just what the more urgent reserves have left" {
     send("1", "b", "120")
     for amount in ["650", "50"] { send("2", "for-{amount}", amount) }
     for amount in ["401", "400"] { send("3", "for-{amount}", amount) }
-    _ = round_with("1=300 2=200")
+    expect round_with(each("1=300 2=200", "2=200 5=0 1=300")).ends_with("kept=330.00\n")
     expect paid() == "a b for-50 for-400"
+    expect status() == """
+      2027-03-01: cap 1000.00, released 670.00, room 330.00
+      priority 1: reserve 300.00, kept 180.00
+      priority 2: reserve 200.00, kept 150.00
+      STATE  PRIORITY  AMOUNT  ID OR FILE
+      held          2  650.00  for-650
+      held          3  401.00  for-401
+
+      """
   })
 }
 
@@ -45,6 +82,32 @@ test "reserves may be more than the cap, and add no room" {
     send("1", "c", "300")
     _ = round_with("1=300 2=900")
     expect paid() == "a b"
+    expect status() == """
+      2027-03-01: cap 1000.00, released 950.00, room 50.00
+      priority 1: reserve 300.00, kept 300.00
+      priority 2: reserve 900.00, kept 200.00
+      STATE  PRIORITY  AMOUNT  ID OR FILE
+      held          1  300.00  c
+      held          3    0.01  cent        behind a reserve
+
+      """
+  })
+}
+
+test "reserves may add up to more than any amount" {
+  with_tool(() => {
+    send("1", "a", "0.10")
+    send("3", "b", "0.01")
+    log = round_with("1=92233720368547758.07 2=92233720368547758.07")
+    expect log.ends_with("kept=184467440737095516.04\n") and paid() == "a"
+  })
+}
+
+test "a reserve of 0, or one that has been dropped, is shown nowhere" {
+  with_tool(() => {
+    _ = round_with("1=800")
+    expect round_with(each("", "1=0")).ends_with("room=1000.00\n")
+    expect status() == "2027-03-01: cap 1000.00, released 0.00, room 1000.00\n"
   })
 }
 
