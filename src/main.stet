@@ -34,7 +34,7 @@ type Command =
 
 data WatchOptions {
   cap: Cap,  // the most that may be released in a day
-  reserves: DailyReserves,  // keep room back each day, as PRIORITY=AMOUNT
+  reserves: DailyReserves,  // room to keep daily, as PRIORITY=AMOUNT[@HH:MM]
   gather: Gather = 5s,  // how long a round waits after an arrival, for others to compete with it
 }
 
@@ -47,7 +47,7 @@ fn has_each_priority_once(reserves: [Reserve]) -> Bool {
 
 data RoundOptions {
   cap: Cap,                 // the most that may be released in a day
-  reserves: DailyReserves,  // keep room back each day, as PRIORITY=AMOUNT
+  reserves: DailyReserves,  // room to keep daily, as PRIORITY=AMOUNT[@HH:MM]
 }
 
 data StatusOptions {

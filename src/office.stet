@@ -56,6 +56,16 @@ pub fn Office.time_left_today(self) -> Duration {
   @zone.start_of_day(tomorrow) - now
 }
 
+// The priority of each reserve that has yet to be ended, and when its time comes. That's on the
+// ledger's day, which is ahead of the clock's if the clock has gone back.
+fn Office.reserve_ends(self) -> List<(Int, Moment)> {
+  ledger = @journal.ledger
+  running = ledger.reserves.list().filter(each => not ledger.reserves.ended.has(each.priority))
+  running.filter_map(each => (each.priority, (try each.until).moment_on(ledger.day, @zone)))
+}
+
+pub fn Office.next_reserve_end(self) -> Moment? { @reserve_ends().map(each => each.1).min() }
+
 pub fn Office.run_round(edit self, seen: Arrivals = Arrivals.new()) -> spool.Leftovers {
   claim if succeeds { @journal.ledger.undelivered.is_empty() }
 
@@ -145,6 +155,11 @@ fn Office.change_cap(edit self, request: cap_request.Request, today: Date) {
 fn Office.update_reserves(edit self) {
   for reserve in @journal.ledger.reserves.changes_to(@daily_reserves) {
     @journal.add(:daily_reserve_set(reserve))
+  }
+
+  now = Clock.now()
+  for (priority, end) in @reserve_ends() {
+    if end <= now { @journal.add(:reserve_ended(priority)) }
   }
 }
 

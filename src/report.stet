@@ -90,7 +90,8 @@ pub fn status(ledger: Ledger, request: Request?, shows_all: Bool) -> Text {
 
   for reserve in ledger.reserves.list() {
     kept = ledger.reserves.kept(reserve)
-    text.add("priority {reserve.priority}: reserve {reserve.amount}, kept {kept}\n")
+    text.add("priority {reserve.priority}: reserve {reserve.amount}, kept {kept}")
+    text.add(if reserve.until is some(until) { ", until {until}\n" } else { "\n" })
   }
 
   var rows = List<Row>()

@@ -1,24 +1,55 @@
 // Reserves, which keep some of a day's room back for urgent payments.
+import time
+import zone { LocalTime, Zone }
 import ./ledger { Cap }
 import ./payment { Money, Payment }
 
 pub type Priority = Int where it >= 0
 
+// A time on the office's clock.
+pub data Time { hour: time.Hour, minute: time.MinuteOrSecond }
+
+pub Time is Shown {
+  fn text(self) -> Text { "{@hour.zero_pad(2)}:{@minute.zero_pad(2)}" }
+}
+
+fn parse_time(text: Str) -> Time? {
+  (hour, some(minute)) = text.cut(':') else return none
+  if hour.size != 2 or minute.size != 2 { return none }
+  Time {
+    hour: try time.Hour.of(try hour.parse_digits(10)),
+    minute: try time.MinuteOrSecond.of(try minute.parse_digits(10)),
+  }
+}
+
+// When the clocks first reach or pass this time on `day`.
+pub fn Time.moment_on(self, day: time.Date, local_zone: Zone) -> Moment {
+  shown = time.TimeOfDay { hour: @hour, minute: @minute, second: 0, ms: 0 }
+  match local_zone.to_moment(LocalTime { date: day, time: shown }) {
+    :unique(moment) | :ambiguous(moment, _) => moment
+    :skipped(before_jump, _) => local_zone.next_change(before_jump) else panic("the clocks jump")
+  }
+}
+
 // An amount of 0 means no reserve.
-pub data Reserve { priority: Priority, amount: Cap }
+pub data Reserve { priority: Priority, amount: Cap, until: Time? = none }
 
 pub Reserve is Shown {
-  fn text(self) -> Text { "{@priority}={@amount}" }
+  fn text(self) -> Text {
+    if @until is some(until) { "{@priority}={@amount}@{until}" } else { "{@priority}={@amount}" }
+  }
 }
 
 pub Reserve is FromText {
-  misfit = "must be PRIORITY=AMOUNT, such as 1=800"
+  misfit = "must be PRIORITY=AMOUNT or PRIORITY=AMOUNT@HH:MM, such as 1=800@16:00"
 
   fn read(text: Str) -> Reserve? {
-    (priority, amount) = text.cut('=')
+    (priority, rest) = text.cut('=')
+    (amount, until) = (try rest).cut('@')
     Reserve {
       priority: try Priority.of(try priority.parse_digits(10)),
-      amount: try Cap.of(try Money.read(try amount)),
+      amount: try Cap.of(try Money.read(amount)),
+      until: if until is some(written) { some(try parse_time(written)) } else { none },
     }
   }
 }
@@ -26,6 +57,8 @@ pub Reserve is FromText {
 // One day's reserves, and how much of them has been used. Everything is keyed by priority.
 pub type Reserves {
   pub readonly in_force: Map<Int, Reserve> = Map(),
+  // Those whose time has come.
+  pub readonly ended: Set<Int> = Set(),
   // The day's releases are counted whether or not they have a reserve, since one may be set later.
   spent: Map<Int, Cap> = Map(),
 }
@@ -42,7 +75,7 @@ pub fn Reserves.spent_at(self, priority: Int) -> Cap { @spent.get(priority) else
 
 pub fn Reserves.kept(self, reserve: Reserve) -> Cap {
   spent = @spent_at(reserve.priority)
-  if spent < reserve.amount { reserve.amount - spent } else { 0 }
+  if @ended.has(reserve.priority) or spent >= reserve.amount { 0 } else { reserve.amount - spent }
 }
 
 // What a payment of this priority may take of `room`. Reserves may add up to more than any Money
@@ -63,9 +96,17 @@ pub fn Reserves.count_release(edit self, payment: Payment) {
   @spent[payment.priority] = @spent_at(payment.priority) + payment.amount()
 }
 
-pub fn Reserves.set_daily(edit self, reserve: Reserve) { @in_force[reserve.priority] = reserve }
+pub fn Reserves.set_daily(edit self, reserve: Reserve) {
+  @in_force[reserve.priority] = reserve
+  @ended.swap_remove(reserve.priority)
+}
 
-pub fn Reserves.start_day(edit self) { @spent.clear() }
+pub fn Reserves.end(edit self, priority: Int) { @ended.add(priority) }
+
+pub fn Reserves.start_day(edit self) {
+  @ended.clear()
+  @spent.clear()
+}
 
 // What has to be set for the daily reserves to be just those that are `wanted`.
 pub fn Reserves.changes_to(self, wanted: [Reserve]) -> List<Reserve> {

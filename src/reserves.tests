@@ -1,6 +1,6 @@
 // Room that's kept back for urgent payments, on a simulated machine that starts at 09:00 UTC.
 import io
-import server/scenarios { day, main_host, move_clock, run_command }
+import server/scenarios { day, main_host, move_clock, run_command, start_command, wait }
 import ./machine { paid, round, send }
 import ./main
 
@@ -147,4 +147,77 @@ test "a badly written reserve, or a priority that's given twice, makes no office
 
 fn has_office() -> Bool {
   main_host().run_function(() => io.exists("office") catch e { panic("{e}") })
+}
+
+test "watch runs one round at a reserve's time, and the reserve is back after midnight" {
+  with_tool(() => {
+    move_clock(6h + 30s)
+    watcher = start_command("watch office --cap 1000 --reserve 1=800@16:00 --reserve 2=0@15:30")
+    wait(1s)
+    send("3", "a", "500")
+    wait(59m + 28s)
+    expect paid() == "" and watcher.stderr().count("info: round") == 2
+    wait(2s)
+    expect paid() == "a"
+    expect status().contains("\npriority 1: reserve 800.00, kept 0.00, until 16:00\n")
+
+    wait(7h + 59m)
+    expect watcher.stderr().count("info: round") == 3
+    wait(1m)
+    expect status().contains("\npriority 1: reserve 800.00, kept 800.00, until 16:00\n")
+  })
+}
+
+test "a time that comes while watch is stopped is seen when it starts" {
+  with_tool(() => {
+    move_clock(6h)
+    send("3", "a", "500")
+    first = start_command("watch office --cap 1000 --reserve 1=800@16:00")
+    wait(59m)
+    first.signal(:term)
+    wait(31m)
+    expect paid() == "" and status().contains("kept 800.00")
+    _second = start_command("watch office --cap 1000 --reserve 1=800@16:00")
+    wait(1s)
+    expect paid() == "a"
+  })
+}
+
+test "watch notices a reserve's time when the clock jumps past it" {
+  with_tool(() => {
+    send("3", "a", "500")
+    _watcher = start_command("watch office --cap 1000 --reserve 1=800@16:00")
+    wait(1s)
+    move_clock(8h)
+    wait(1m)
+    expect paid() == "a"
+  })
+}
+
+test "a reserve's time is in the office's time zone" {
+  scenarios.run(main.main, autostart: false, settings: ["TZ=JST-9"], () => {
+    send("3", "a", "500")
+    _ = round_with("1=800@18:01")
+    expect paid() == ""
+    move_clock(1m)
+    _ = round_with("1=800@18:01")
+    expect paid() == "a"
+  })
+}
+
+test "a reserve that has ended stays so if the clock goes back, until another replaces it" {
+  with_tool(() => {
+    _ = round_with("1=800@09:00")
+    move_clock(each(-1h, -24h))
+    expect round_with("1=800@09:00").ends_with("kept=0.00\n")
+    expect round_with("1=800@09:30").ends_with("kept=800.00\n")
+  })
+}
+
+test "a clock that goes back to the evening before doesn't end the day's reserve" {
+  with_tool(() => {
+    _ = round_with("1=800@16:00")
+    move_clock(-10h)
+    expect round_with("1=800@16:00").ends_with("kept=800.00\n")
+  })
 }

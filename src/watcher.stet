@@ -1,4 +1,5 @@
-// Runs a round at the start, soon after a file arrives, when the cap changes and when the day does.
+// Runs a round at the start, soon after a file arrives, when the cap changes, when a reserve's
+// time comes and when the day changes.
 import error
 import file_watch { TreeWatch }
 import system
@@ -51,8 +52,9 @@ fn NextRound.note(edit self, change: unix.Change) {
   }
 }
 
-// Returns when the round is due, `day` is over or the task is canceled.
+// Returns when the round is due, a reserve's time has come, `day` is over or the task is canceled.
 fn NextRound.wait(edit self, edit tree: TreeWatch, office: Office, day: Date) {
+  reserve_end = office.next_reserve_end()
   while not tasks.is_canceled() and office.today() == day {
     var limit = min(office.time_left_today(), check_interval)
     if @arrivals.is_behind { limit = min(limit, quiet_time) }
@@ -60,6 +62,12 @@ fn NextRound.wait(edit self, edit tree: TreeWatch, office: Office, day: Date) {
       now = Clock.monotonic()
       if due <= now { return }
       limit = min(limit, due - now)
+    }
+
+    if reserve_end is some(end) {
+      now = Clock.now()
+      if end <= now { return }
+      limit = min(limit, end - now)
     }
 
     match tasks.limit_waits(limit, () => tree.next()) {
