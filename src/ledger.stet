@@ -20,6 +20,7 @@ pub type Event =
   | rejected(Rejection)
   | delivered  // Every release so far has reached the outbox.
   | daily_reserve_set(Reserve)
+  | reserve_changed(Reserve)  // An operator has set it for the rest of the day.
   // A reserve's time has come. This is an event so that a replay doesn't depend on the clock.
   | reserve_ended(priority: Int)
 
@@ -117,7 +118,7 @@ pub spec fn Ledger.accepts(self, event: Event) -> Bool {
     :held(payment) => payment.amount() > @open_to(payment) and @is_new(payment.id())
     :rejected(rejection) => not @rejected.has(rejection.file_name)
     :daily_cap_set(_) | :cap_changed(_) | :delivered => true
-    :daily_reserve_set(_) | :reserve_ended(_) => true
+    :daily_reserve_set(_) | :reserve_changed(_) | :reserve_ended(_) => true
   }
 }
 
@@ -287,6 +288,7 @@ pub fn Ledger.apply(edit self, event: Event) -> Bool {
     }
     :delivered => @undelivered.clear()
     :daily_reserve_set(reserve) => @reserves.set_daily(reserve)
+    :reserve_changed(reserve) => @reserves.change(reserve)
     :reserve_ended(priority) => @reserves.end(priority)
   }
 

@@ -79,3 +79,14 @@ pub fn collect_orders() -> List<Order> {
 pub fn collect() -> List<Text> { collect_orders().map(order => order.id) }
 
 pub fn set_cap(amount: Str) { expect run_command("cap office {amount}").exit_code == 0 }
+
+pub fn set_reserve(reserve: Str) {
+  expect run_command("reserve office {reserve}").exit_code == 0
+}
+
+// Runs a round under a cap of 1000, and returns its log.
+pub fn round_with(reserves: Str) -> Text {
+  round("1000" + reserves.words().map(reserve => " --reserve {reserve}").join(""))
+}
+
+pub fn status() -> Text { run_command("status office").stdout }

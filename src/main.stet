@@ -13,12 +13,14 @@ import ./office { Office }
 import ./outbox
 import ./report
 import ./reserve { Reserve }
+import ./reserve_request
 import ./watcher
 
 // These are only called where office.stet has claims about them.
 claim never uses outbox.deliver except [Office.deliver]
 claim never uses intake.clear except [Office.run_round]
 claim never uses cap_request.remove except [Office.decide]
+claim never uses reserve_request.remove except [Office.decide]
 
 // The ledger only changes by an event that's read from the journal, or queued for its next write.
 claim never uses Ledger.apply except [journal.Journal.add, journal.replay]
@@ -27,10 +29,11 @@ claim never uses Ledger.apply except [journal.Journal.add, journal.replay]
 data Payout { command: Command }
 
 type Command =
-  | watch(folder: cli.File, WatchOptions)    // keep releasing payments as they arrive
-  | round(folder: cli.File, RoundOptions)    // run one release round
-  | cap(folder: cli.File, amount: Cap)       // change the cap for the rest of the day
-  | status(folder: cli.File, StatusOptions)  // show the day's room and the holds
+  | watch(folder: cli.File, WatchOptions)        // keep releasing payments as they arrive
+  | round(folder: cli.File, RoundOptions)        // run one release round
+  | cap(folder: cli.File, amount: Cap)           // change the cap for the rest of the day
+  | reserve(folder: cli.File, reserve: Reserve)  // change a reserve for the rest of the day
+  | status(folder: cli.File, StatusOptions)      // show the day's room and the holds
 
 data WatchOptions {
   cap: Cap,  // the most that may be released in a day
@@ -81,18 +84,30 @@ fn watch(top: Path, options: WatchOptions) {
   if received is some(signal) { Signals.exit_with_signal(signal) }
 }
 
-fn change_cap(top: Path, cap: Cap) {
-  // A cap that was saved in a mistyped folder would seem to be in force.
+// A change that was saved in a mistyped folder would seem to be in force.
+fn open_for_change(top: Path) -> io.Folder {
   folder = io.Folder.open_to_edit(top)
   if not office.has_journal(folder) { fail error.other("no round has ever run in {top.display()}") }
-  cap_request.save(folder, cap)
+  folder
+}
+
+fn change_cap(top: Path, cap: Cap) {
+  cap_request.save(open_for_change(top), cap)
   Console.print("the cap is {cap} for the rest of the day")
+}
+
+fn change_reserve(top: Path, change: Reserve) {
+  reserve_request.save(open_for_change(top), change)
+  span = if change.until is some(until) { "until {until}" } else { "for the rest of the day" }
+  Console.print("the reserve for priority {change.priority} is {change.amount} {span}")
 }
 
 fn print_status(top: Path, shows_all: Bool) {
   // In this order, a request that a round takes up meanwhile is seen in one place or the other.
-  request = cap_request.load(io.Folder.open_to_read(top))
-  io.write_stdout(report.status(journal.read_ledger(top), request, shows_all))
+  folder = io.Folder.open_to_read(top)
+  request = cap_request.load(folder)
+  waiting = reserve_request.load_all(folder).map(each => each.reserve)
+  io.write_stdout(report.status(journal.read_ledger(top), request, waiting, shows_all))
 }
 
 fn run(command: Command) {
@@ -103,6 +118,7 @@ fn run(command: Command) {
       if opened.run_round().stuck > 0 { fail error.other("some files couldn't be picked up") }
     }
     :cap(folder, amount) => change_cap(folder.path(), amount)
+    :reserve(folder, change) => change_reserve(folder.path(), change)
     :status(folder, options) => print_status(folder.path(), options.all)
   }
 }

@@ -13,6 +13,7 @@ import ./ledger { Cap, Event }
 import ./outbox
 import ./report
 import ./reserve { Reserve }
+import ./reserve_request
 import ./round
 import ./spool
 
@@ -97,6 +98,7 @@ fn Office.decide(edit self, batch: intake.Batch) -> List<Event> {
 
   claim if succeeds { @journal.is_committed() }
   claim before cap_request.remove(_) { Office.commit returned _ }
+  claim before reserve_request.remove(_, _) { Office.commit returned _ }
 
   // What's journaled is the round that round.stet has claims about, on the ledger as it then
   // stands.
@@ -133,13 +135,15 @@ fn Office.decide(edit self, batch: intake.Batch) -> List<Event> {
   if @journal.ledger.daily_cap != @daily_cap { @journal.add(:daily_cap_set(@daily_cap)) }
   request = cap_request.load(@folder)
   if request is some(change) { @change_cap(change, today) }
-  @update_reserves()
+  reserve_requests = reserve_request.load_all(@folder)
+  @update_reserves(reserve_requests, today)
 
   @journal.add_rejections(batch.rejections)
   prove round.are_new(batch.arrivals.values(), @journal.ledger)
   decisions = round.decide(@journal.ledger, batch.arrivals.values())
   @commit(decisions)
   if request is not none { cap_request.remove(@folder) }
+  for change in reserve_requests { reserve_request.remove(@folder, change) }
   decisions
 }
 
@@ -152,9 +156,19 @@ fn Office.change_cap(edit self, request: cap_request.Request, today: Date) {
   }
 }
 
-fn Office.update_reserves(edit self) {
+fn Office.update_reserves(edit self, requests: [reserve_request.Request], today: Date) {
   for reserve in @journal.ledger.reserves.changes_to(@daily_reserves) {
     @journal.add(:daily_reserve_set(reserve))
+  }
+
+  for request in requests {
+    reserve = request.reserve
+    if @zone.to_local(request.made_at).date < today {
+      logging.warn("a change of reserve came too late for its day", [("reserve", "{reserve}")])
+    } else {
+      @journal.add(:reserve_changed(reserve))
+      logging.info("a reserve is changed for the rest of the day", [("reserve", "{reserve}")])
+    }
   }
 
   now = Clock.now()

@@ -6,7 +6,7 @@ import ./cap_request { Request }
 import ./intake { Batch }
 import ./ledger { Event, Ledger }
 import ./payment { Payment }
-import ./reserve { Reserves }
+import ./reserve { Reserve, Reserves }
 
 fn log_payment(message: LogLine, payment: Payment) {
   logging.info(message, [
@@ -78,7 +78,7 @@ fn format_rows(rows: [Row]) -> Text {
 }
 
 // The holds are listed in the order of their turns. With `shows_all`, so is all that's finished.
-pub fn status(ledger: Ledger, request: Request?, shows_all: Bool) -> Text {
+pub fn status(ledger: Ledger, request: Request?, waiting: [Reserve], shows_all: Bool) -> Text {
   var text = "{ledger.day}: cap {ledger.cap()}, released {ledger.spent}, room {ledger.room()}\n"
   if ledger.late > 0 {
     text.add("an earlier day's releases went out late, and took {ledger.late} of the room\n")
@@ -92,6 +92,12 @@ pub fn status(ledger: Ledger, request: Request?, shows_all: Bool) -> Text {
     kept = ledger.reserves.kept(reserve)
     text.add("priority {reserve.priority}: reserve {reserve.amount}, kept {kept}")
     text.add(if reserve.until is some(until) { ", until {until}\n" } else { "\n" })
+  }
+
+  for each in waiting {
+    text.add(
+      "a reserve of {each.amount} for priority {each.priority} is waiting for the next round\n"
+    )
   }
 
   var rows = List<Row>()

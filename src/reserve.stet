@@ -56,13 +56,21 @@ pub Reserve is FromText {
 
 // One day's reserves, and how much of them has been used. Everything is keyed by priority.
 pub type Reserves {
+  pub readonly daily: Map<Int, Reserve> = Map(),
+  // An operator has set these for the rest of the day.
+  pub readonly changed: Map<Int, Reserve> = Map(),
   pub readonly in_force: Map<Int, Reserve> = Map(),
   // Those whose time has come.
   pub readonly ended: Set<Int> = Set(),
   // The day's releases are counted whether or not they have a reserve, since one may be set later.
   spent: Map<Int, Cap> = Map(),
 }
+  claim every priority, reserve in @daily { reserve.priority == priority }
   claim every priority, reserve in @in_force { reserve.priority == priority }
+  // An operator's reserve takes the place of the daily one.
+  claim every priority: Int {
+    @in_force.get(priority) == (@changed.get(priority) else @daily.get(priority))
+  }
 
 pub fn Reserves.new() -> Reserves { Reserves {} }
 
@@ -97,6 +105,14 @@ pub fn Reserves.count_release(edit self, payment: Payment) {
 }
 
 pub fn Reserves.set_daily(edit self, reserve: Reserve) {
+  @daily[reserve.priority] = reserve
+  if @changed.has(reserve.priority) { return }
+  @in_force[reserve.priority] = reserve
+  @ended.swap_remove(reserve.priority)
+}
+
+pub fn Reserves.change(edit self, reserve: Reserve) {
+  @changed[reserve.priority] = reserve
   @in_force[reserve.priority] = reserve
   @ended.swap_remove(reserve.priority)
 }
@@ -104,6 +120,8 @@ pub fn Reserves.set_daily(edit self, reserve: Reserve) {
 pub fn Reserves.end(edit self, priority: Int) { @ended.add(priority) }
 
 pub fn Reserves.start_day(edit self) {
+  @changed.clear()
+  @in_force = @daily
   @ended.clear()
   @spent.clear()
 }
@@ -111,7 +129,7 @@ pub fn Reserves.start_day(edit self) {
 // What has to be set for the daily reserves to be just those that are `wanted`.
 pub fn Reserves.changes_to(self, wanted: [Reserve]) -> List<Reserve> {
   priorities = Set.of(wanted.map(reserve => reserve.priority))
-  dropped = @in_force.values().filter(each => each.amount > 0 and not priorities.has(each.priority))
+  dropped = @daily.values().filter(each => each.amount > 0 and not priorities.has(each.priority))
   dropped.map(each => Reserve { priority: each.priority, amount: 0 })
-    + wanted.filter(each => @in_force.get(each.priority) != each)
+    + wanted.filter(each => @daily.get(each.priority) != each)
 }

@@ -1,19 +1,12 @@
 // Room that's kept back for urgent payments, on a simulated machine that starts at 09:00 UTC.
 import io
 import server/scenarios { day, main_host, move_clock, run_command, start_command, wait }
-import ./machine { paid, round, send }
+import ./machine { paid, round_with, send, status }
 import ./main
 
 with scenarios
 
 fn with_tool(scene: fn()) { scenarios.run(main.main, autostart: false, scene) }
-
-// Runs a round under a cap of 1000, and returns its log.
-fn round_with(reserves: Str) -> Text {
-  round("1000" + reserves.words().map(reserve => " --reserve {reserve}").join(""))
-}
-
-fn status() -> Text { run_command("status office").stdout }
 
 test "routine payments leave room for the payroll" {
   with_tool(() => {

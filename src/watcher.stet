@@ -1,5 +1,5 @@
-// Runs a round at the start, soon after a file arrives, when the cap changes, when a reserve's
-// time comes and when the day changes.
+// Runs a round at the start, soon after a file arrives, when the cap or a reserve changes, when a
+// reserve's time comes and when the day changes.
 import error
 import file_watch { TreeWatch }
 import system
@@ -9,6 +9,7 @@ import unix
 import ./arrivals { Arrivals, Sighting }
 import ./cap_request
 import ./office { Office }
+import ./reserve_request
 import ./spool
 
 // How soon a file that a round had to leave is tried again, and a jump of the clock is noticed.
@@ -35,7 +36,7 @@ fn NextRound.note(edit self, change: unix.Change) {
   match change.kind {
     // A hard link is only reported as created.
     :created | :closed_after_write | :moved_here => {
-      if path == cap_request.file_name {
+      if path == cap_request.file_name or reserve_request.priority_of(path) is not none {
         @start_within(0s)
       } else if path.strip_prefix("spool/") is some(below) and not spool.is_hidden(below) {
         @arrivals.add(below, sighting_of(change))
