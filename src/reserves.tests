@@ -1,7 +1,10 @@
 // Room that's kept back for urgent payments, on a simulated machine that starts at 09:00 UTC.
+import codec
 import io
-import server/scenarios { day, main_host, move_clock, run_command, start_command, wait }
-import ./machine { paid, round_with, send, status }
+import server/scenarios {
+  day, main_host, move_clock, power_loss, run_command, start_command, wait, write_file,
+}
+import ./machine { collect, kill_round, names_in, paid, round_with, send, status }
 import ./main
 
 with scenarios
@@ -212,5 +215,93 @@ test "a clock that goes back to the evening before doesn't end the day's reserve
     _ = round_with("1=800@16:00")
     move_clock(-10h)
     expect round_with("1=800@16:00").ends_with("kept=800.00\n")
+  })
+}
+
+// Releases 300 at priority 1 and whatever else is in the spool, and is killed before any goes out.
+fn kill_after_release(reserve: Str) {
+  send("1", "late", "300")
+  kill_round("1000 --reserve {reserve}", 0, () => not names_in("outbox").is_empty())
+  expect paid() == ""
+}
+
+test "an earlier day's late release takes room, and uses up no reserve" {
+  with_tool(() => {
+    _ = round_with("1=500")
+    kill_after_release("1=500")
+    move_clock(day)
+    for amount in ["201", "200"] { send("3", "for-{amount}", amount) }
+    expect round_with("1=500").ends_with("room=500.00 kept=500.00\n")
+    expect paid() == "late for-200"
+  })
+}
+
+test "late releases go, even past the new day's reserves" {
+  with_tool(() => {
+    _ = round_with("")
+    kill_after_release("1=500")
+    move_clock(day)
+    expect round_with("0=1000").ends_with("room=700.00 kept=1000.00\n") and paid() == "late"
+  })
+}
+
+test "a hold has no note on a day that a late release has opened, unless a reserve is in its way" {
+  with_tool(() => {
+    (reserve, is_in_the_way) = each(("1=0", false), ("1=100", false), ("1=100.01", true))
+    send("1", "a", "500")
+    send("3", "hold", "600")
+    _ = round_with(reserve)
+    expect collect() == ["a"]
+    kill_after_release(reserve)
+    move_clock(day)
+    kill_round("1000", 0, () => paid() == "late")
+    expect status().starts_with("2027-03-02") and status().contains("hold")
+    expect status().contains("behind a reserve") == is_in_the_way
+  })
+}
+
+test "whatever fails in a round, a restart keeps back just the same room" {
+  set_time_limit(120s)
+  with_tool(() => {
+    _ = round_with("")
+    send("1", "a", "300")
+    for amount in ["500.01", "500"] { send("3", "for-{amount}", amount) }
+    main_host().run_function(() => io.sync_tree("office") catch e { panic("{e}") })
+    _ = simulate(() => run_command("round office --cap 1000 --reserve 1=500 --reserve 2=1@09:00"))
+    power_loss()
+    expect round_with("1=500 2=1@09:00").ends_with("held=1 cap=1000.00 room=200.00 kept=200.00\n")
+    expect paid() == "a for-500"
+  })
+}
+
+// The program wrote this on 2027-01-07, before it had reserves. Under a cap of 1000, it had
+// released 300 at priority 1 as "paid", and held 750 at priority 3 as "hold".
+const old_journal = """
+  0a323138343231333439362031200a0a3237323033313332383620313520815cf164c2bd5b195951
+  00c133ed1aa08601c1fab283bc22ed77ca9b84cc39d85d1ba95ec21930754470616964e043416e6e
+  0101c10fa083bc22ed77ca9b84cc39d85d1ba95ec21af8240144686f6c64e043416e6e03020a0a33
+  3737343830393734352031313820815cf161c053e40a0a33343531373939353839203d3134320a
+  """
+
+test "an office from before reserves carries on, and its day's releases count toward one" {
+  with_tool(() => {
+    var journal = codec.from_hex(old_journal.replace("\n", "")) else panic("it's hex")
+    journal.grow_to(69632, 0)
+    write_file("office/journal/journal.0", journal)
+    write_file("office/journal/journal.1", "\n{"-".repeat(62)}\n")
+    write_file("office/journal.count", "2\n")
+    move_clock(day * -53)
+
+    send("1", "paid", "300")
+    _ = round_with("1=500")
+    expect paid() == ""
+    expect run_command("status office --all").stdout == """
+      2027-01-07: cap 1000.00, released 300.00, room 700.00
+      priority 1: reserve 500.00, kept 200.00
+      STATE     PRIORITY  AMOUNT  ID OR FILE
+      held             3  750.00  hold
+      released         1  300.00  paid        2027-01-07
+
+      """
   })
 }
