@@ -3,6 +3,7 @@ import server/scenarios { day, move_clock, power_loss, read_file, run_command }
 import ./helpers { march }
 import ./machine {
   collect_orders, files_below, instruction, kill_round, names_in, round, send_file, set_cap,
+  set_reserve,
 }
 import ./main
 
@@ -10,6 +11,16 @@ import ./main
 type Priority = Int where 1 <= it <= 3
 type Tens = Int where 1 <= it <= 12
 type CapTens = Int where 0 <= it <= 20
+
+// Each day begins at 09:00 here, and a reserve's time is a whole hour.
+type Hour = Int where 9 <= it <= 11
+type ReserveTens = Int where 0 <= it <= 12
+data Reserve { tens: ReserveTens, until: Hour? }
+
+fn Reserve.written(self, priority: Int) -> Text {
+  time = if @until is some(hour) { "@{hour.zero_pad(2)}:00" } else { "" }
+  "{priority}={@tens * 10}{time}"
+}
 
 // This counts back through the files that have been sent.
 type Earlier = Int where 0 <= it <= 5
@@ -38,6 +49,9 @@ type Step =
   | next_day
   | change_cap(CapTens)
   | change_daily_cap(CapTens)
+  | next_hour
+  | change_reserve(Priority, Reserve)
+  | change_daily_reserve(Priority, Reserve?)
 
 type Steps = List<Step> where it.size <= 40
 
@@ -55,6 +69,10 @@ data Model {
   day: Int = 0,
   changed_cap: Int? = none,
   total: Int = 0,
+  hour: Int = 9,
+  // These two are keyed by priority.
+  daily_reserves: Map<Int, Reserve> = Map(),
+  changed_reserves: Map<Int, Reserve> = Map(),
 }
 
 fn Model.pick_up(edit self, file: File) {
@@ -66,11 +84,28 @@ fn Model.pick_up(edit self, file: File) {
   }
 }
 
+fn Model.reserve(self, priority: Int) -> Reserve {
+  @changed_reserves.get(priority)
+    else @daily_reserves.get(priority)
+    else Reserve { tens: 0, until: none }
+}
+
+fn Model.kept(self, priority: Int) -> Int {
+  reserve = @reserve(priority)
+  if reserve.until is some(hour) and hour <= @hour { return 0 }
+  used = @released.filter(each => each.day == @day and each.payment.priority == priority)
+  max(reserve.tens - used.sum(each => each.payment.tens), 0)
+}
+
+fn Model.room(self, daily_cap: Int) -> Int { (@changed_cap else daily_cap) - @total }
+
 fn Model.run_round(edit self, daily_cap: Int) {
   for file in replace(edit @spool, []) { @pick_up(file) }
   for priority in 1..=3 {
     for payment in @waiting.filter(each => each.priority == priority) {
-      if @total + payment.tens > (@changed_cap else daily_cap) { continue }
+      var open = @room(daily_cap)
+      for more_urgent in 1..priority { open -= @kept(more_urgent) }
+      if payment.tens > open { continue }
       @total += payment.tens
       @released.push(Release { payment, day: @day })
       @waiting.retain(each => each.id != payment.id)
@@ -81,7 +116,9 @@ fn Model.run_round(edit self, daily_cap: Int) {
 // The releases that the bank hasn't had yet take up the new day's room.
 fn Model.start_next_day(edit self, paid_count: Int) {
   @day += 1
+  @hour = 9
   @changed_cap = none
+  @changed_reserves.clear()
   @total = @released[paid_count..].sum(release => release.payment.tens)
 }
 
@@ -96,8 +133,21 @@ fn Model.orders(self) -> List<Text> {
   List.filled_by(@released.size, at => "{at + 1} {@released[at].describe()}")
 }
 
-fn Model.states(self) -> List<Text> {
-  @waiting.sorted_by(each => each.priority).map(each => "held {each.describe()}")
+fn Model.describe_reserve(self, priority: Int) -> Text? {
+  reserve = @reserve(priority)
+  if reserve.tens == 0 { return none }
+  time = if reserve.until is some(hour) { ", until {hour.zero_pad(2)}:00" } else { "" }
+  "priority {priority}: reserve {reserve.tens}0.00, kept {@kept(priority) * 10}.00{time}"
+}
+
+fn Model.describe_hold(self, payment: Payment, daily_cap: Int) -> Text {
+  note = if payment.tens <= @room(daily_cap) { " behind a reserve" } else { "" }
+  "held {payment.describe()}{note}"
+}
+
+fn Model.states(self, daily_cap: Int) -> List<Text> {
+  [1, 2, 3].filter_map(priority => @describe_reserve(priority))
+    + @waiting.sorted_by(each => each.priority).map(each => @describe_hold(each, daily_cap))
     + @released.map(each => "released {each.describe()}")
     + @rejected.map(each => "rejected {each.name}")
 }
@@ -108,7 +158,7 @@ fn real_states() -> List<Text> {
   run_command("status office --all").stdout.lines().filter_map(line => {
     words = line.words().list()
     match words {
-      ["held" | "released", ..] => words.join(" ")
+      ["priority" | "held" | "released", ..] => words.join(" ")
       ["rejected", name, ..] => "rejected {original_name(name)}"
       else => none
     }
@@ -141,6 +191,7 @@ fn file_for(step: Step, name: Str, sent: [File]) -> File? {
       valid_file(name, priority, (try earlier_file(sent, back)).id, tens)
     }
     :run_round | :crash(_, _, _) | :next_day | :change_cap(_) | :change_daily_cap(_) => none
+    :next_hour | :change_reserve(_, _) | :change_daily_reserve(_, _) => none
   }
 }
 
@@ -168,8 +219,15 @@ fn Trial.collect(edit self) {
   }
 }
 
+// What follows --cap on a round's command line.
+fn Trial.options(self) -> Text {
+  reserves =
+    @models[0].daily_reserves.map((priority, each) => " --reserve {each.written(priority)}")
+  "{@daily_cap * 10}{reserves.join("")}"
+}
+
 fn Trial.crash(edit self, phase: Phase, later_syncs: Int, cuts_power: Bool) {
-  kill_round("{@daily_cap * 10}", later_syncs, () => has_begun(phase))
+  kill_round(@options(), later_syncs, () => has_begun(phase))
   if cuts_power { power_loss() }
   @collect()
   for model in copy @models {
@@ -183,14 +241,14 @@ fn Trial.crash(edit self, phase: Phase, later_syncs: Int, cuts_power: Bool) {
 }
 
 fn Trial.run_round(edit self) {
-  _ = round("{@daily_cap * 10}")
+  _ = round(@options())
   @collect()
   for edit model in @models { model.run_round(@daily_cap) }
 
   // Each payment and each rejected file is listed once, and no file is left anywhere else.
   states = real_states()
-  expect @models.map(model => (model.orders(), model.states())).has((@paid, states))
-  @models.retain(model => model.orders() == @paid and model.states() == states)
+  expect @models.map(model => (model.orders(), model.states(@daily_cap))).has((@paid, states))
+  @models.retain(model => model.orders() == @paid and model.states(@daily_cap) == states)
   kept =
     names_in("rejected").map(name => (original_name(name), read_file("office/rejected/{name}")))
   expect kept == @models[0].rejected.map(file => (file.name, some(file.contents)))
@@ -205,7 +263,7 @@ fn check_steps(steps: [Step]) {
       :run_round => trial.run_round()
       :crash(phase, later_syncs, cuts_power) => trial.crash(phase, later_syncs, cuts_power)
       :next_day => {
-        move_clock(day)
+        move_clock(day - 1h * (trial.models[0].hour - 9))
         for edit model in trial.models { model.start_next_day(trial.paid.size) }
       }
       :change_cap(tens) => {
@@ -213,13 +271,25 @@ fn check_steps(steps: [Step]) {
         for edit model in trial.models { model.changed_cap = tens }
       }
       :change_daily_cap(tens) => trial.daily_cap = tens
+      :next_hour => if trial.models[0].hour < 23 {
+        move_clock(1h)
+        for edit model in trial.models { model.hour += 1 }
+      }
+      :change_reserve(priority, reserve) => {
+        set_reserve(reserve.written(priority))
+        for edit model in trial.models { model.changed_reserves[priority] = reserve }
+      }
+      :change_daily_reserve(priority, given) => for edit model in trial.models {
+        _ = model.daily_reserves.swap_remove(priority)
+        if given is some(reserve) { model.daily_reserves[priority] = reserve }
+      }
       // The names sort against the order of arrival.
       else => if file_for(step, "p{200 - index}", trial.sent) is some(file) { trial.send(file) }
     }
   }
 }
 
-test "any run of files, rounds, crashes, days and caps gives each file the model's state" (
+test "any run of files, rounds, crashes, days, caps and reserves gives each file the model's state" (
   steps: Steps,
 ) with scenarios {
   set_time_limit(120s)
