@@ -3,7 +3,8 @@ import bytes { Bytes }
 import error
 import io
 import server/wal
-import ./ledger { Event, Ledger, Rejection }
+import ./ledger { Event, Ledger, Rejection, paid_by }
+import ./reserve
 
 // The events of one commit. A crash keeps all of them or none.
 data Record { events: List<Event> }
@@ -106,6 +107,7 @@ pub fn Journal.add_rejections(edit self, rejections: Map<Text, Rejection>) {
   claim every name, _ in rejections { @ledger.rejected.has(name) }
   claim identical(@ledger.held, (old @ledger).held)
     and identical(@ledger.released, (old @ledger).released)
+    and @ledger.undelivered == (old @ledger).undelivered
 
   for _, rejection in rejections {
     invariant every name, _ in rejections { @ledger.rejected.has(name) == not _rest.has(name) }
@@ -132,6 +134,7 @@ pub fn Journal.add_in_turn(edit self, events: [Event]) {
       }
     }
 
+    proof reserve.keeps_the_same(@ledger.reserves, first.reserves, paid_by(events[..at]))
     @add(event)
   }
 }

@@ -48,6 +48,12 @@ pub type Ledger {
 }
   // The running total is the sum of the day's releases.
   claim @spent.units == @released.values().sum(release => cents_on(@day, release))
+  // What counts against a reserve is the day's releases of just its priority, and no late ones.
+  claim every priority: Int {
+    @reserves.spent_at(priority).units == @released.values().sum(release => {
+      if release.payment.priority == priority { cents_on(@day, release) } else { 0 }
+    })
+  }
   claim every _, release in @released { release.day <= @day }
   // No payment is both held and released.
   claim every id, _ in @held { not @released.has(id) }
@@ -85,6 +91,8 @@ pub fn Ledger.room(self) -> Money {
 
 // The day's room, less all that's kept for more urgent priorities.
 pub fn Ledger.open_to(self, payment: Payment) -> Money {
+  claim result.units == max(@room().units - @reserves.kept_from(payment.priority, []), 0)
+
   @reserves.open_to(payment.priority, @room())
 }
 
@@ -130,16 +138,25 @@ pub spec fn id_of(event: Event) -> Text? {
   if event is :released(payment) | :held(payment) { payment.instruction.id } else { none }
 }
 
+pub spec fn paid_by(events: [Event]) -> [Payment] {
+  events.filter_map(event => if event is :released(payment) { some(payment) } else { none })
+}
+
+// The room that's open to a payment, once these releases and holds are applied.
+pub spec fn Ledger.open_after(self, events: [Event], payment: Payment) -> Int {
+  @room().units - events.sum(cents_of) - @reserves.kept_from(payment.priority, paid_by(events))
+}
+
 // Whether each of these releases and holds keeps the rules, once those before it are applied.
 pub spec fn Ledger.accepts_in_turn(self, events: [Event]) -> Bool {
   events.all_distinct(id_of) and every i, event in events {
-    left = @room().units - events[..i].sum(cents_of)
     match event {
       :released(payment) => {
-        payment.amount().units <= left
+        payment.amount().units <= @open_after(events[..i], payment)
           and (@is_new(payment.id()) or @held.get(payment.id()) == payment)
       }
-      :held(payment) => payment.amount().units > left and @is_new(payment.id())
+      :held(payment) =>
+        payment.amount().units > @open_after(events[..i], payment) and @is_new(payment.id())
       else => false
     }
   }
@@ -150,9 +167,18 @@ pub spec fn Ledger.has(self, payment: Payment) -> Bool {
   @held.get(payment.id()) == payment or @released.get(payment.id())?.payment == payment
 }
 
+// No payment or file has changed its state since `earlier`.
+pub spec fn Ledger.has_states_of(self, earlier: Ledger) -> Bool {
+  identical(@held, earlier.held)
+    and identical(@released, earlier.released)
+    and identical(@rejected, earlier.rejected)
+    and @undelivered == earlier.undelivered
+}
+
 // What these releases and holds make of the ledger `earlier`.
 pub spec fn Ledger.follows(self, earlier: Ledger, events: [Event]) -> Bool {
   @room().units == earlier.room().units - events.sum(cents_of)
+    and @reserves.follows(earlier.reserves, paid_by(events))
     and identical(@rejected, earlier.rejected)
     and (every event in events {
       event is :released(payment) | :held(payment) and @has(payment)
@@ -175,6 +201,20 @@ pub fn Ledger.apply(edit self, event: Event) -> Bool {
   // So is that sum with what the bank pays late from the same day's funds.
   claim if @released.size != (old @released).size {
     @spent.units + @late.units <= (old self).cap().units
+  }
+
+  // A release leaves room for all that's kept for more urgent priorities.
+  claim if result and event is :released(payment) {
+    @room().units >= (old @reserves).kept_from(payment.priority, [])
+  }
+
+  // So it never stops a more urgent payment that's within what its own reserve keeps.
+  claim if result and event is :released(payment) {
+    every _, urgent in @reserves.in_force {
+      if urgent.priority < payment.priority {
+        @reserves.cents_kept(urgent, []) <= @room().units - @reserves.kept_from(urgent.priority, [])
+      }
+    }
   }
 
   // A release is final, and there's never a second one of the same id.
@@ -241,6 +281,37 @@ pub fn Ledger.apply(edit self, event: Event) -> Bool {
   claim if @day == old @day and event is not :cap_changed(_) { @changed_cap == old @changed_cap }
   claim if @day != old @day { @changed_cap is none and @cap() == old @daily_cap }
 
+  // A daily reserve changes only by its own event, and an operator's lasts until it's changed again
+  // or the day ends.
+  claim every priority: Int {
+    if event is :daily_reserve_set(reserve) and reserve.priority == priority {
+      @reserves.daily.get(priority) == reserve
+    } else {
+      @reserves.daily.get(priority) == (old @reserves).daily.get(priority)
+    }
+  }
+
+  claim every priority: Int {
+    if event is :reserve_changed(reserve) and reserve.priority == priority {
+      @reserves.changed.get(priority) == reserve
+    } else if @day == old @day {
+      @reserves.changed.get(priority) == (old @reserves).changed.get(priority)
+    } else {
+      not @reserves.changed.has(priority)
+    }
+  }
+
+  // A reserve is ended only by its own event, and until it's replaced or the day ends.
+  claim every priority: Int {
+    @reserves.ended.has(priority) == match event {
+      :reserve_ended(ended) if ended == priority => true
+      :reserve_changed(reserve) if reserve.priority == priority => false
+      :daily_reserve_set(reserve)
+        if reserve.priority == priority and not @reserves.changed.has(priority) => false
+      else => (old @reserves).ended.has(priority) and @day == old @day
+    }
+  }
+
   // A release waits for the outbox from when it's made until a delivery, and never again.
   claim match event {
     :released(payment) if result => {
@@ -273,7 +344,11 @@ pub fn Ledger.apply(edit self, event: Event) -> Bool {
       @released[payment.id()] = release
       @undelivered.push(release)
       @spent += payment.amount()
+      spec uncounted = @reserves
       @reserves.count_release(payment)
+      proof reserve.keeps_the_same(@reserves, uncounted, [payment])
+      proof reserve.unmoved_by_less_urgent(uncounted, [], payment)
+      proof reserve.open_to_their_own(@reserves, payment.priority)
       @last_arrival = max(@last_arrival, payment.arrival)
     }
     :held(payment) => {

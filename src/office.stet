@@ -9,7 +9,7 @@ import ./arrivals { Arrivals }
 import ./cap_request
 import ./intake
 import ./journal { Journal }
-import ./ledger { Cap, Event }
+import ./ledger { Cap, Event, paid_by }
 import ./outbox
 import ./report
 import ./reserve { Reserve }
@@ -135,19 +135,25 @@ fn Office.decide(edit self, batch: intake.Batch) -> List<Event> {
   if @journal.ledger.daily_cap != @daily_cap { @journal.add(:daily_cap_set(@daily_cap)) }
   request = cap_request.load(@folder)
   if request is some(change) { @change_cap(change, today) }
+  prove batch.is_new_to(@journal.ledger) and @journal.ledger.undelivered.is_empty()
   reserve_requests = reserve_request.load_all(@folder)
   @update_reserves(reserve_requests, today)
 
+  prove batch.is_new_to(@journal.ledger) and @journal.ledger.undelivered.is_empty()
   @journal.add_rejections(batch.rejections)
   prove round.are_new(batch.arrivals.values(), @journal.ledger)
   decisions = round.decide(@journal.ledger, batch.arrivals.values())
+  spec decided_on = @journal.ledger
   @commit(decisions)
+  proof reserve.keeps_the_same(@journal.ledger.reserves, decided_on.reserves, paid_by(decisions))
   if request is not none { cap_request.remove(@folder) }
   for change in reserve_requests { reserve_request.remove(@folder, change) }
   decisions
 }
 
 fn Office.change_cap(edit self, request: cap_request.Request, today: Date) {
+  claim @journal.ledger.has_states_of(old @journal.ledger)
+
   if @zone.to_local(request.made_at).date < today {
     logging.warn("a change of cap came too late for its day", [("cap", "{request.cap}")])
   } else {
@@ -157,11 +163,17 @@ fn Office.change_cap(edit self, request: cap_request.Request, today: Date) {
 }
 
 fn Office.update_reserves(edit self, requests: [reserve_request.Request], today: Date) {
+  claim @journal.ledger.has_states_of(old @journal.ledger)
+
   for reserve in @journal.ledger.reserves.changes_to(@daily_reserves) {
+    invariant @journal.ledger.has_states_of(old @journal.ledger)
+
     @journal.add(:daily_reserve_set(reserve))
   }
 
   for request in requests {
+    invariant @journal.ledger.has_states_of(old @journal.ledger)
+
     reserve = request.reserve
     if @zone.to_local(request.made_at).date < today {
       logging.warn("a change of reserve came too late for its day", [("reserve", "{reserve}")])
@@ -173,12 +185,16 @@ fn Office.update_reserves(edit self, requests: [reserve_request.Request], today:
 
   now = Clock.now()
   for (priority, end) in @reserve_ends() {
+    invariant @journal.ledger.has_states_of(old @journal.ledger)
+
     if end <= now { @journal.add(:reserve_ended(priority)) }
   }
 }
 
 // A new day is charged for the releases that are still on their way, and for `just_gone`.
 fn Office.update_day(edit self, today: Date, just_gone: Int? = none) {
+  claim @journal.ledger.has_states_of(old @journal.ledger)
+
   if today > @journal.ledger.day {
     late = @journal.ledger.undelivered.filter(
       release => release.number == just_gone or outbox.is_on_the_way(@folder, release)

@@ -63,7 +63,7 @@ pub type Reserves {
   // Those whose time has come.
   pub readonly ended: Set<Int> = Set(),
   // The day's releases are counted whether or not they have a reserve, since one may be set later.
-  spent: Map<Int, Cap> = Map(),
+  pub readonly spent: Map<Int, Cap> = Map(),
 }
   claim every priority, reserve in @daily { reserve.priority == priority }
   claim every priority, reserve in @in_force { reserve.priority == priority }
@@ -81,7 +81,62 @@ pub fn Reserves.list(self) -> List<Reserve> {
 
 pub fn Reserves.spent_at(self, priority: Int) -> Cap { @spent.get(priority) else 0 }
 
+pub spec fn cents_at(priority: Int, paid: [Payment]) -> Int {
+  paid.sum(each => if each.priority == priority { each.instruction.amount.units } else { 0 })
+}
+
+// What a reserve keeps, once `paid` have been released too.
+pub spec fn Reserves.cents_kept(self, reserve: Reserve, paid: [Payment]) -> Int {
+  used = @spent_at(reserve.priority).units + cents_at(reserve.priority, paid)
+  if @ended.has(reserve.priority) { 0 } else { max(reserve.amount.units - used, 0) }
+}
+
+// All that's then kept for the priorities that are more urgent than this one.
+pub spec fn Reserves.kept_from(self, priority: Int, paid: [Payment]) -> Int {
+  claim result >= 0
+
+  @in_force.values().sum(each => if each.priority < priority { @cents_kept(each, paid) } else { 0 })
+}
+
+// These are the reserves `earlier`, with the releases of `paid` counted.
+pub spec fn Reserves.follows(self, earlier: Reserves, paid: [Payment]) -> Bool {
+  identical(@in_force, earlier.in_force)
+    and identical(@ended, earlier.ended)
+    and every priority: Int {
+      @spent_at(priority).units == earlier.spent_at(priority).units + cents_at(priority, paid)
+    }
+}
+
+pub proof fn keeps_the_same(later: Reserves, earlier: Reserves, paid: [Payment]) {
+  require later.follows(earlier, paid)
+
+  claim every priority: Int {
+    later.kept_from(priority, []) == earlier.kept_from(priority, paid)
+  }
+}
+
+// A release doesn't change what's kept from its own priority, or from a more urgent one.
+pub proof fn unmoved_by_less_urgent(reserves: Reserves, paid: [Payment], next: Payment) {
+  claim every priority: Int {
+    if priority <= next.priority {
+      reserves.kept_from(priority, paid + [next]) == reserves.kept_from(priority, paid)
+    }
+  }
+}
+
+// What's kept from a priority covers each more urgent reserve, and all that's kept from that one.
+pub proof fn open_to_their_own(reserves: Reserves, priority: Int) {
+  claim every _, urgent in reserves.in_force {
+    if urgent.priority < priority {
+      reserves.cents_kept(urgent, []) + reserves.kept_from(urgent.priority, [])
+        <= reserves.kept_from(priority, [])
+    }
+  }
+}
+
 pub fn Reserves.kept(self, reserve: Reserve) -> Cap {
+  claim result.units == @cents_kept(reserve, [])
+
   spent = @spent_at(reserve.priority)
   if @ended.has(reserve.priority) or spent >= reserve.amount { 0 } else { reserve.amount - spent }
 }
@@ -89,6 +144,8 @@ pub fn Reserves.kept(self, reserve: Reserve) -> Cap {
 // What a payment of this priority may take of `room`. Reserves may add up to more than any Money
 // holds, so they're taken off one at a time.
 pub fn Reserves.open_to(self, priority: Int, room: Money) -> Money {
+  claim max(result.units, 0) == max(room.units - @kept_from(priority, []), 0)
+
   var open = room
   for _, reserve in @in_force {
     if reserve.priority < priority {
