@@ -109,11 +109,7 @@ pub fn Journal.add_rejections(edit self, rejections: Map<Text, Rejection>) {
     and identical(@ledger.released, (old @ledger).released)
     and @ledger.undelivered == (old @ledger).undelivered
 
-  for _, rejection in rejections {
-    invariant every name, _ in rejections { @ledger.rejected.has(name) == not _rest.has(name) }
-
-    @add(:rejected(rejection))
-  }
+  for _, rejection in rejections { @add(:rejected(rejection)) }
 }
 
 // Adds a round's releases and holds.

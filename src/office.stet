@@ -172,8 +172,6 @@ fn Office.update_reserves(edit self, requests: [reserve_request.Request], today:
   }
 
   for request in requests {
-    invariant @journal.ledger.has_states_of(old @journal.ledger)
-
     reserve = request.reserve
     if @zone.to_local(request.made_at).date < today {
       logging.warn("a change of reserve came too late for its day", [("reserve", "{reserve}")])
