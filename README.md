@@ -15,9 +15,32 @@ held until it does, and those behind it still go. It runs on Linux.
     ./payout cap office 1200            # changes the cap for the rest of today
     ./payout watch office --cap 1000    # releases van, and keeps running until Ctrl-C
 
-`watch` runs a round when it starts, 5 seconds after a file arrives (`--gather`), when the cap is
-changed, and at local midnight. Each round is logged to standard error. If the disk fails, it exits
-with 1, so run it under a supervisor. The next start carries on from where it stopped.
+`watch` runs a round when it starts, 5 seconds after a file arrives (`--gather`), when the cap or a
+reserve is changed, at a reserve's time, and at local midnight. Each round is logged to standard
+error. If the disk fails, it exits with 1, so run it under a supervisor. The next start carries on
+from where it stopped.
+
+## Reserves
+A reserve keeps room back for one priority, so that less urgent payments can't use it all first.
+
+    ./payout watch office --cap 1000 --reserve 1=800@16:00 --reserve 2=100    # for every day
+    ./payout reserve office 1=400    # replaces priority 1's amount and time for the rest of today
+    ./payout reserve office 2=0      # drops priority 2's for the rest of today
+
+It keeps its amount, less that day's releases of just that priority. If it has a time, it keeps
+nothing from then until the day ends. The room that's *open* to a payment is the day's room less all
+that's kept for more urgent priorities, and the payment goes exactly if it fits that. `status` shows
+what each reserve keeps, and which holds are `behind a reserve`.
+
+Once an office has had a reserve, a version of payout from before reserves refuses its journal.
+
+## What the cap doesn't cover
+A release is made once it's journaled. If a crash or a slow round keeps it from the outbox until
+after midnight, it takes up the new day's room too, but there are two limits to that.
+- **Late releases all go, even past the new day's cap or its reserves.** If a round releases 3,000
+  and is killed, a restart the next day sends all of it under a cap of 100, even after `cap 0`.
+- **One file can go uncharged.** If midnight comes just as a file appears in the outbox, and the
+  program crashes before it has journaled the charge, that file takes none of the new day's room.
 
 ## The office's folder
 All of it has to be on one local file system.
@@ -27,8 +50,9 @@ All of it has to be on one local file system.
 | spool/N/ | New instructions of priority N, at any depth. A lower number goes first. |
 | outbox/ | A JSON file for each release, numbered in order, with its instruction, priority and day. |
 | rejected/ | The malformed files. The log and `status --all` say what's wrong with each. |
-| journal/ | Every release, hold and change of cap. It's the only record of the holds, so keep it. |
+| journal/ | Every release, hold, cap and reserve. It's the only record of the holds, so keep it. |
 | journal.count | How many records the journal has, which shows if it has lost any. |
+| cap.json, reserve-N.json | An operator's changes that are waiting for the next round. |
 | intake/, staging/ | A round's work in progress. Leave them alone, even after a crash. |
 
 **A journal that's behind its count,** as a restored backup may be, is refused. It would pay again
@@ -46,8 +70,16 @@ should move the file out and sync the outbox before it pays.
 Of the ledger, which every decision goes through before it's journaled:
 - A release never takes the sum of its day's releases past the cap that's then in force, even with
   the earlier releases that were charged to that day as late.
+- A release leaves room for all that's kept for more urgent priorities, so each of them can still
+  take what its reserve keeps.
+- A reserve keeps its amount less the sum of its day's releases of just its priority, never less
+  than 0, and nothing once it's ended. It's ended only by its own event, and until it's replaced or
+  the day ends.
+- An operator's reserve takes the place of the daily one until it's changed again or the day ends. A
+  daily reserve changes only by its own event.
 - No id is released twice, a release is never undone, and no payment is both held and released.
-- A hold lasts until that same payment is released, and that release is accepted once it fits.
+- A hold lasts until that same payment is released, and that release is accepted once it fits the
+  room that's open to it.
 - A rejection lasts, and nothing is held, released or rejected but by its own event.
 - An operator's cap lasts until it's changed again or the day ends, and a day is never reopened. The
   daily cap, and a day's charge for late releases, change only by their own events.
@@ -57,8 +89,8 @@ Of the ledger, which every decision goes through before it's journaled:
 Of a round, given the files that it has picked up and what they were read to say:
 - Each file is a new payment, a repeat of a known one, or rejected. None is passed over.
 - Every hold and every new payment gets one turn, by priority and then by arrival number.
-- A payment is held exactly if it's more than what the earlier turns left of the ledger's room. Once
-  the round is decided, nothing is held that there's room for.
+- A payment is held exactly if it's more than the room that the earlier turns left open to it. Once
+  the round is decided, nothing is held that fits the room that's open to it.
 - The ledger accepts all that a round decides.
 
 Of the steps within one run:
@@ -78,13 +110,15 @@ breaks them is refused. So is one with fewer records than journal.count says.
 
 ## What's only tested
 Everything else to do with files and time: finding files, telling a valid instruction from a
-malformed one, the order of arrival, which day it is, which cap an operator or `--cap` has set, which
-releases count as late, that a restart gets the same ledger back, that journal.count keeps up with
-the journal, and the moves that deliver each release once.
+malformed one, the order of arrival, which day it is, which cap and reserves an operator or the
+command line has set, when a reserve's time has come, which releases count as late, that a restart
+gets the same ledger back, that journal.count keeps up with the journal, and the moves that deliver
+each release once. So is what `status` and the log say.
 
 The tests compare the whole program with a model of the spec, over generated runs of payments,
-repeats, clashing ids, malformed files, caps, days, kills and power cuts, and check that each file
-ends in one state. Others simulate kills, power cuts and disk failures throughout a round, and delay
-releases over one or two midnights and a change of cap. They also damage and restore the journal,
-and have files arrive, senders write and midnight come at each file operation of a round. The
-scripts in test/ use real files and kills, with several senders at once.
+repeats, clashing ids, malformed files, caps, reserves, hours, days, kills and power cuts, and check
+that each file ends in one state. Others simulate kills, power cuts and disk failures throughout a
+round, and delay releases over one or two midnights and a change of cap. They also damage and
+restore the journal, open one from before reserves, and have files arrive, senders write and
+midnight come at each file operation of a round. The scripts in test/ use real files and kills, with
+several senders or operators at once.
