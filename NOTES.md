@@ -1,7 +1,13 @@
 # Notes
 
 ## Open questions about the spec
-There are none. The owner has settled the earlier ones:
+- **Should a canceled instruction be paid if it's sent again unchanged?** For now it isn't, from any
+  folder: it's a repeat, and stays canceled. Senders are told that it's safe to send a file again,
+  and a hold that was settled some other way would be paid twice. So to move a hold to another
+  priority, or to make up for a wrong cancel, the sender has to change something, such as the
+  reference.
+
+The owner has settled the earlier ones:
 - **A file gets its state when a round picks it up.** That same round releases, holds or rejects it.
   Only a file that a sender is writing again has to wait, since it isn't an instruction yet.
 - **The `id` inside a file tells payments apart,** and not the file's name.
@@ -17,16 +23,22 @@ There are none. The owner has settled the earlier ones:
 2. Nobody is paid twice, whatever crashes and however often we restart.
 3. A payment is held only if it's more than the room that was open to it when its turn came. That's
    the day's room, less all that's kept for more urgent priorities.
-4. No payment is forgotten: each is released, held or rejected, and only one of those.
+4. No payment is forgotten: each is released, held, canceled or rejected, and only one of those.
 5. Payments take their turns by priority, and then by arrival, so yesterday's holds go ahead of
    today's arrivals of the same priority.
 6. A payment reaches the outbox only after the journal has its release on disk.
 7. No release takes room that's being kept for a more urgent priority, even across crashes and
    restarts.
+8. Canceling a hold changes no other payment's state or place, and neither the day's room nor what a
+   reserve keeps.
+9. A cancel that has been confirmed isn't lost in a crash or a restart, so that payment never goes.
 
 ## Other rules
 - A file that repeats an earlier payment's instruction is logged and removed. The payment keeps its
-  state, its priority and its place. A file with the same id and any other difference is rejected.
+  state, even if that's canceled, and its priority and its place. A file with the id of a held or
+  released payment and any other difference is rejected.
+- A cancel frees its id for a different instruction, which is a new arrival. That may have been sent
+  before the cancel, if no round had picked it up. One that was rejected has to be sent again.
 - A rejected file doesn't use up its id, so it can be corrected and sent again.
 - A file is also rejected if it has an unknown or repeated field, is outside a numbered folder, may
   not be read, isn't a regular file, or is over 1 MiB. Links are never followed.
@@ -61,7 +73,13 @@ There are none. The owner has settled the earlier ones:
   nothing. A time has two digits on each side of its colon.
 - `status` says that a hold is `behind a reserve` if it fits the day's room, but not the room that's
   open to it. One that fits both, on a day that has had no round yet, has no note.
-- Only one `watch` or `round` runs in an office at a time. `status` shows it as of the last round.
-- Nothing is released if the journal is missing or damaged, or if journal.count, cap.json or a
-  reserve-N.json is damaged.
+- Only a hold can be canceled: not a file that no round has picked up, nor a release that has yet to
+  reach the outbox. A cancel that meets a round comes wholly before its decisions or after them.
+- A cancel starts no round, since that would cut short other files' `--gather`. The next round
+  journals it and logs it.
+- Only one `watch` or `round` runs in an office at a time. `status` shows it as of the last round,
+  with the cancels that have been made since.
+- Nothing is released if the journal is missing or damaged, or if journal.count, cap.json, a
+  reserve-N.json or cancels.json is damaged. Nor is it if cancels.json has a payment that the
+  journal has neither held nor canceled.
 - Ids are remembered for good, so the journal and the program's memory grow with each payment.
