@@ -60,15 +60,16 @@ pub type Batch {
 
 // Nothing in the batch has a state yet.
 pub spec fn Batch.is_new_to(self, ledger: Ledger) -> Bool {
-  (every id, _ in @arrivals { ledger.is_new(id) })
+  (every _, payment in @arrivals { ledger.admits(payment.instruction) })
     and every name, _ in @rejections { not ledger.rejected.has(name) }
 }
 
-// A payment that's held, released or newly arrived has just this instruction.
+// A payment that's held, released, canceled or newly arrived has just this instruction.
 spec fn Batch.knows(self, instruction: Instruction, ledger: Ledger) -> Bool {
   id = instruction.id
   ledger.held.get(id)?.instruction == instruction
     or ledger.released.get(id)?.payment.instruction == instruction
+    or ledger.canceled.has(instruction)
     or (ledger.is_new(id) and @arrivals.get(id)?.instruction == instruction)
 }
 
@@ -78,7 +79,7 @@ fn Batch.reject(edit self, file: File, reason: Str) {
 
 fn Batch.add(edit self, ledger: Ledger, file: File, instruction: Instruction) {
   spec id = instruction.id
-  spec is_free = ledger.is_new(id) and not (old @arrivals).has(id)
+  spec is_free = ledger.admits(instruction) and not (old @arrivals).has(id)
 
   // The file is a new payment, a repeat or a rejection, and only one of those.
   claim if file.priority is some(priority) and is_free {
@@ -94,6 +95,9 @@ fn Batch.add(edit self, ledger: Ledger, file: File, instruction: Instruction) {
   claim every earlier, payment in old @arrivals { @arrivals.get(earlier) == payment }
 
   priority = file.priority else return @reject(file, "it isn't in a priority's folder")
+
+  // This is no correction. It may even be the hold's own file, which a crash left in intake/.
+  if ledger.canceled.has(instruction) { return @repeats.push(instruction.id) }
   match ledger.find(instruction.id) else @arrivals.get(instruction.id)?.instruction {
     none => @arrivals[instruction.id] = Payment { instruction, priority, arrival: file.arrival }
     some(earlier) if earlier == instruction => @repeats.push(instruction.id)

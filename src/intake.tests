@@ -35,6 +35,15 @@ test "the same goes for an id that's held or released already" {
   expect batch.arrivals.is_empty() and batch.repeats == ["a"] and batch.rejections.size == 1
 }
 
+test "a canceled id is free for a correction, and the canceled instruction is still a repeat" {
+  var ledger = Ledger.new()
+  expect ledger.apply(:held(payment_of("a", 10))) and ledger.apply(:canceled(payment_of("a", 10)))
+  office = office_with([("1-1-x", ten), ("2-3-y", eleven), ("3-2-z", ten)])
+  batch = read_batch(office, list(office), ledger)
+  expect batch.arrivals.values() == [payment_of("a", 11, priority: 3, arrival: 2)]
+  expect batch.repeats == ["a", "a"] and batch.rejections.is_empty()
+}
+
 test "what can't be a payment is rejected, and a link isn't followed" {
   padding = " ".repeat(max_file_bytes - ten.size)
   office =

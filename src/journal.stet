@@ -107,6 +107,7 @@ pub fn Journal.add_rejections(edit self, rejections: Map<Text, Rejection>) {
   claim every name, _ in rejections { @ledger.rejected.has(name) }
   claim identical(@ledger.held, (old @ledger).held)
     and identical(@ledger.released, (old @ledger).released)
+    and identical(@ledger.canceled, (old @ledger).canceled)
     and @ledger.undelivered == (old @ledger).undelivered
 
   for _, rejection in rejections { @add(:rejected(rejection)) }

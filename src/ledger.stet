@@ -23,6 +23,7 @@ pub type Event =
   | reserve_changed(Reserve)  // An operator has set it for the rest of the day.
   // A reserve's time has come. This is an event so that a replay doesn't depend on the clock.
   | reserve_ended(priority: Int)
+  | canceled(Payment)  // An operator has taken back a hold.
 
 pub Event is Bytes
 
@@ -40,6 +41,9 @@ pub type Ledger {
   // These two are keyed by the payment's id.
   pub readonly held: Map<Text, Payment> = Map(),
   pub readonly released: Map<Text, Release> = Map(),
+  // These are in the order that they were canceled. Each has given up its id, so several may share
+  // one.
+  pub readonly canceled: Map<Instruction, Payment> = Map(),
   // This is keyed by the file's name.
   pub readonly rejected: Map<Text, Rejection> = Map(),
   pub readonly last_arrival: Int = 0,
@@ -57,6 +61,10 @@ pub type Ledger {
   claim every _, release in @released { release.day <= @day }
   // No payment is both held and released.
   claim every id, _ in @held { not @released.has(id) }
+  // What was canceled is neither waiting nor paid, under any priority or arrival number.
+  claim every _, payment in @held { not @canceled.has(payment.instruction) }
+  claim every _, release in @released { not @canceled.has(release.payment.instruction) }
+  claim every instruction, payment in @canceled { payment.instruction == instruction }
   claim every id, payment in @held { payment.instruction.id == id }
   claim every id, release in @released { release.payment.instruction.id == id }
   claim every name, rejection in @rejected { rejection.file_name == name }
@@ -115,15 +123,21 @@ pub fn Ledger.find(self, id: Str) -> read Instruction? {
 
 pub spec fn Ledger.is_new(self, id: Str) -> Bool { not @held.has(id) and not @released.has(id) }
 
+// Whether this may be a new payment: its id is free, and it hasn't been canceled.
+pub spec fn Ledger.admits(self, instruction: Instruction) -> Bool {
+  @is_new(instruction.id) and not @canceled.has(instruction)
+}
+
 // Whether an event keeps the rules.
 pub spec fn Ledger.accepts(self, event: Event) -> Bool {
   match event {
     :day_opened(day, _) => day > @day
     :released(payment) => {
       payment.amount() <= @open_to(payment)
-        and (@is_new(payment.id()) or @held.get(payment.id()) == payment)
+        and (@admits(payment.instruction) or @held.get(payment.id()) == payment)
     }
-    :held(payment) => payment.amount() > @open_to(payment) and @is_new(payment.id())
+    :held(payment) => payment.amount() > @open_to(payment) and @admits(payment.instruction)
+    :canceled(payment) => @held.get(payment.id()) == payment
     :rejected(rejection) => not @rejected.has(rejection.file_name)
     :daily_cap_set(_) | :cap_changed(_) | :delivered => true
     :daily_reserve_set(_) | :reserve_changed(_) | :reserve_ended(_) => true
@@ -153,10 +167,10 @@ pub spec fn Ledger.accepts_in_turn(self, events: [Event]) -> Bool {
     match event {
       :released(payment) => {
         payment.amount().units <= @open_after(events[..i], payment)
-          and (@is_new(payment.id()) or @held.get(payment.id()) == payment)
+          and (@admits(payment.instruction) or @held.get(payment.id()) == payment)
       }
       :held(payment) =>
-        payment.amount().units > @open_after(events[..i], payment) and @is_new(payment.id())
+        payment.amount().units > @open_after(events[..i], payment) and @admits(payment.instruction)
       else => false
     }
   }
@@ -171,6 +185,7 @@ pub spec fn Ledger.has(self, payment: Payment) -> Bool {
 pub spec fn Ledger.has_states_of(self, earlier: Ledger) -> Bool {
   identical(@held, earlier.held)
     and identical(@released, earlier.released)
+    and identical(@canceled, earlier.canceled)
     and identical(@rejected, earlier.rejected)
     and @undelivered == earlier.undelivered
 }
@@ -179,6 +194,7 @@ pub spec fn Ledger.has_states_of(self, earlier: Ledger) -> Bool {
 pub spec fn Ledger.follows(self, earlier: Ledger, events: [Event]) -> Bool {
   @room().units == earlier.room().units - events.sum(cents_of)
     and @reserves.follows(earlier.reserves, paid_by(events))
+    and identical(@canceled, earlier.canceled)
     and identical(@rejected, earlier.rejected)
     and (every event in events {
       event is :released(payment) | :held(payment) and @has(payment)
@@ -231,19 +247,35 @@ pub fn Ledger.apply(edit self, event: Event) -> Bool {
   }
 
   // A new payment is released if it fits and held if it doesn't, and never the other way around.
-  claim if event is :released(payment) and (old self).find(payment.id()) is none {
+  claim if event is :released(payment) and (old self).admits(payment.instruction) {
     result == (payment.amount() <= (old self).open_to(payment))
   }
 
-  claim if event is :held(payment) and (old self).find(payment.id()) is none {
+  claim if event is :held(payment) and (old self).admits(payment.instruction) {
     result == (payment.amount() > (old self).open_to(payment))
       and result == (@held.get(payment.id()) == payment)
   }
 
-  // A hold lasts until the payment is released.
+  // A hold lasts until the payment is released or canceled.
   claim every id, payment in old @held {
-    @held.get(id) == payment or @released.get(id)?.payment == payment
+    @held.get(id) == payment or @released.get(id)?.payment == payment or event == :canceled(payment)
   }
+
+  // A cancel frees its hold's id, and changes no other payment, nor the room or the reserves.
+  claim if result and event is :canceled(payment) {
+    @is_new(payment.id())
+      and identical(self, Ledger { ..old self, held: @held, canceled: @canceled })
+      and every id: Text { id == payment.id() or @held.get(id) == (old @held).get(id) }
+  }
+
+  // Cancels are kept for good and in order, and each comes from its own event.
+  claim if result and event is :canceled(payment) {
+    @canceled.values() == (old @canceled).values() + [payment]
+  } else {
+    identical(@canceled, old @canceled)
+  }
+
+  claim every instruction, payment in old @canceled { @canceled.get(instruction) == payment }
 
   // A hold is released once it fits.
   claim if event is :released(payment) and (old @held).get(payment.id()) == payment {
@@ -339,6 +371,7 @@ pub fn Ledger.apply(edit self, event: Event) -> Bool {
     :released(payment) => {
       if payment.amount() > @open_to(payment) or @released.has(payment.id()) { return false }
       if @held.get(payment.id()) is some(waiting) and waiting != payment { return false }
+      if @canceled.has(payment.instruction) { return false }
       _ = @held.swap_remove(payment.id())
       release = Release { number: @released.size + 1, day: @day, payment }
       @released[payment.id()] = release
@@ -353,8 +386,14 @@ pub fn Ledger.apply(edit self, event: Event) -> Bool {
     }
     :held(payment) => {
       if payment.amount() <= @open_to(payment) or @find(payment.id()) is not none { return false }
+      if @canceled.has(payment.instruction) { return false }
       @held[payment.id()] = payment
       @last_arrival = max(@last_arrival, payment.arrival)
+    }
+    :canceled(payment) => {
+      if @held.get(payment.id()) != payment { return false }
+      _ = @held.swap_remove(payment.id())
+      @canceled[payment.instruction] = payment
     }
     :rejected(rejection) => {
       if @rejected.has(rejection.file_name) { return false }

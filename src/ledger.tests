@@ -62,3 +62,21 @@ test "a file is rejected once, and keeps its first reason" {
   expect not ledger.apply(:rejected(Rejection { ..rejection, reason: "second" }))
   expect ledger.rejected.values() == [rejection]
 }
+
+test "only a hold is canceled, just as it was held, and only once" {
+  (paid, hold) = (payment_of("a", 60), payment_of("b", 50))
+  var ledger = after([:released(paid), :held(hold)])
+  other = each(paid, payment_of("c", 50), payment_of("b", 51), payment_of("b", 50, arrival: 2))
+  expect not ledger.apply(:canceled(other))
+  expect ledger.apply(:canceled(hold)) and not ledger.apply(:canceled(hold))
+  expect ledger.held.is_empty() and ledger.canceled.values() == [hold] and ledger.room() == 40
+}
+
+test "a canceled instruction never comes back, but its id may" {
+  hold = payment_of("a", 150)
+  var ledger = after([:held(hold), :canceled(hold), :day_opened(march(2), 0)])
+  again = each(hold, payment_of("a", 150, priority: 2, arrival: 2))
+  expect not ledger.apply(:held(again))
+  expect ledger.apply(:cap_changed(200)) and not ledger.apply(:released(again))
+  expect ledger.apply(:released(payment_of("a", 15))) and ledger.canceled.values() == [hold]
+}

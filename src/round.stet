@@ -74,10 +74,10 @@ pub fn plan(payments: [Payment], room: Money, reserves: Reserves = Reserves.new(
   turns
 }
 
-// The arrivals' ids differ from each other, and from all that the ledger has.
+// The arrivals' ids differ from each other, and from all that the ledger has. None was canceled.
 pub spec fn are_new(arrivals: [Payment], ledger: Ledger) -> Bool {
   arrivals.all_distinct(each => each.instruction.id)
-    and every each in arrivals { ledger.is_new(each.instruction.id) }
+    and every each in arrivals { ledger.admits(each.instruction) }
 }
 
 spec fn is_about(event: Event, ledger: Ledger, arrivals: [Payment]) -> Bool {
