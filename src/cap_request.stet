@@ -13,7 +13,7 @@ pub Request is Json { is_saved = true }
 pub const file_name = "cap.json"
 
 // A round holds this lock from reading the request until its releases are journaled. So once `save`
-// has returned, no release is made under the earlier cap. Reserves' requests use it too.
+// has returned, no release is made under the earlier cap. Reserves and cancels use it too.
 pub fn lock(office: io.Folder) -> io.Lock { office.lock() }
 
 pub fn save(office: io.Folder, cap: Cap) {

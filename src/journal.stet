@@ -4,6 +4,7 @@ import error
 import io
 import server/wal
 import ./ledger { Event, Ledger, Rejection, paid_by }
+import ./payment { Payment }
 import ./reserve
 
 // The events of one commit. A crash keeps all of them or none.
@@ -96,6 +97,16 @@ pub fn Journal.add(edit self, take event: Event) {
 
   if not @ledger.apply(event) { panic("an event would break the ledger's rules") }
   @uncommitted.push(event)
+}
+
+// Adds an operator's cancels, which are keyed by the payment's id.
+pub fn Journal.add_cancels(edit self, holds: Map<Text, Payment>) {
+  proved require every id, hold in holds { @ledger.held.get(id) == hold }
+
+  claim every _, hold in holds { @ledger.canceled.has(hold.instruction) }
+  claim @ledger.undelivered == (old @ledger).undelivered
+
+  for _, hold in holds { @add(:canceled(hold)) }
 }
 
 // Adds a round's rejections, which are keyed by the file's name.

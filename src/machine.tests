@@ -90,3 +90,5 @@ pub fn round_with(reserves: Str) -> Text {
 }
 
 pub fn status() -> Text { run_command("status office").stdout }
+
+pub fn cancel(id: Str) { expect run_command("cancel office {id}").exit_code == 0 }

@@ -2,9 +2,11 @@
 import cli
 import error
 import io
+import printf
 import sockets
 import system
 import zone
+import ./cancel_request
 import ./cap_request
 import ./intake
 import ./journal
@@ -19,6 +21,7 @@ import ./watcher
 // These are only called where office.stet has claims about them.
 claim never uses outbox.deliver except [Office.deliver]
 claim never uses intake.clear except [Office.run_round]
+claim never uses cancel_request.remove except [Office.run_round]
 claim never uses cap_request.remove except [Office.decide]
 claim never uses reserve_request.remove except [Office.decide]
 
@@ -33,6 +36,7 @@ type Command =
   | round(folder: cli.File, RoundOptions)        // run one release round
   | cap(folder: cli.File, amount: Cap)           // change the cap for the rest of the day
   | reserve(folder: cli.File, reserve: Reserve)  // change a reserve for the rest of the day
+  | cancel(folder: cli.File, id: cli.AnyText)    // cancel a hold, for good
   | status(folder: cli.File, StatusOptions)      // show the day's room and the holds
 
 data WatchOptions {
@@ -54,7 +58,7 @@ data RoundOptions {
 }
 
 data StatusOptions {
-  all: Bool,  // list what's released and rejected too
+  all: Bool,  // list what's released, canceled and rejected too
 }
 
 Payout is cli.Cli { command as "COMMAND" }
@@ -102,12 +106,23 @@ fn change_reserve(top: Path, change: Reserve) {
   Console.print("the reserve for priority {change.priority} is {change.amount} {span}")
 }
 
+fn cancel(top: Path, id: Str) {
+  // An argument comes escaped, as a file's name does.
+  hold = cancel_request.add(open_for_change(top), top, system.raw_name_bytes(id))
+    else fail error.other("nothing is held under the id {id}")
+  line = "canceled {hold.id()}, {hold.amount()} to {hold.instruction.payee}"
+  Console.print(printf.replace_control_chars(line))
+}
+
 fn print_status(top: Path, shows_all: Bool) {
   // In this order, a request that a round takes up meanwhile is seen in one place or the other.
   folder = io.Folder.open_to_read(top)
   request = cap_request.load(folder)
   waiting = reserve_request.load_all(folder).map(each => each.reserve)
-  io.write_stdout(report.status(journal.read_ledger(top), request, waiting, shows_all))
+  cancels = cancel_request.load(folder)
+  current = journal.read_ledger(top)
+  canceled = cancel_request.unjournaled(cancels, current)
+  io.write_stdout(report.status(current, request, waiting, canceled, shows_all))
 }
 
 fn run(command: Command) {
@@ -119,6 +134,7 @@ fn run(command: Command) {
     }
     :cap(folder, amount) => change_cap(folder.path(), amount)
     :reserve(folder, change) => change_reserve(folder.path(), change)
+    :cancel(folder, id) => cancel(folder.path(), id.text())
     :status(folder, options) => print_status(folder.path(), options.all)
   }
 }

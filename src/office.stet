@@ -6,6 +6,7 @@ import logging
 import time { Date }
 import zone { Zone }
 import ./arrivals { Arrivals }
+import ./cancel_request
 import ./cap_request
 import ./intake
 import ./journal { Journal }
@@ -77,14 +78,23 @@ pub fn Office.run_round(edit self, seen: Arrivals = Arrivals.new()) -> spool.Lef
     }
   }
 
+  claim before cancel_request.remove(_) { Office.decide returned _ }
+
   @deliver()  // An earlier run may have been cut short.
 
   var leftovers = spool.pick_up(@folder, @journal.ledger.last_arrival, seen)
   files = spool.finished_files(@folder, edit leftovers)
-  batch = intake.read_batch(@folder, files, @journal.ledger)
 
+  // Cancels come before the files are read, since each frees an id for a correction.
+  lock = cap_request.lock(@folder)
+  cancels = cancel_request.load(@folder)
+  canceled = cancel_request.unjournaled(cancels, @journal.ledger)
+  @journal.add_cancels(canceled)
+  batch = intake.read_batch(@folder, files, @journal.ledger)
   decisions = @decide(batch)
-  report.log_round(batch, decisions, @journal.ledger)
+  if cancels is not none { cancel_request.remove(@folder) }
+  _ = take lock
+  report.log_round(canceled.values(), batch, decisions, @journal.ledger)
 
   @deliver()
   intake.clear(@folder, files, @journal.ledger)
@@ -92,7 +102,7 @@ pub fn Office.run_round(edit self, seen: Arrivals = Arrivals.new()) -> spool.Lef
 }
 
 // Decides the round under the cap and the reserves as they now stand, and journals that. Returns
-// its releases and holds.
+// its releases and holds. The caller has to hold the requests' lock.
 fn Office.decide(edit self, batch: intake.Batch) -> List<Event> {
   proved require batch.is_new_to(@journal.ledger) and @journal.ledger.undelivered.is_empty()
 
@@ -123,7 +133,6 @@ fn Office.decide(edit self, batch: intake.Batch) -> List<Event> {
     every _, payment in @journal.ledger.held { payment.amount() > @journal.ledger.open_to(payment) }
   }
 
-  _lock = cap_request.lock(@folder)
   today = @today()
   @update_day(today)
   if today < @journal.ledger.day {

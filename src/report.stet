@@ -23,7 +23,8 @@ fn total_kept(reserves: Reserves) -> LogLine {
 }
 
 // A hold gets a line of its own when it begins, and is counted in each round while it lasts.
-pub fn log_round(batch: Batch, decisions: [Event], ledger: Ledger) {
+pub fn log_round(canceled: [Payment], batch: Batch, decisions: [Event], ledger: Ledger) {
+  for payment in canceled { log_payment("canceled", payment) }
   for id in batch.repeats { logging.info("sent again, and ignored", [("id", "{id}")]) }
   for name, rejection in batch.rejections {
     logging.warn("rejected", [("file", "{name}"), ("reason", "{rejection.reason}")])
@@ -78,7 +79,14 @@ fn format_rows(rows: [Row]) -> Text {
 }
 
 // The holds are listed in the order of their turns. With `shows_all`, so is all that's finished.
-pub fn status(ledger: Ledger, request: Request?, waiting: [Reserve], shows_all: Bool) -> Text {
+// `canceled` has the holds that have been canceled since the last round, by id.
+pub fn status(
+  ledger: Ledger,
+  request: Request?,
+  waiting: [Reserve],
+  canceled: Map<Text, Payment>,
+  shows_all: Bool,
+) -> Text {
   var text = "{ledger.day}: cap {ledger.cap()}, released {ledger.spent}, room {ledger.room()}\n"
   if ledger.late > 0 {
     text.add("an earlier day's releases went out late, and took {ledger.late} of the room\n")
@@ -102,6 +110,7 @@ pub fn status(ledger: Ledger, request: Request?, waiting: [Reserve], shows_all: 
 
   var rows = List<Row>()
   for payment in ledger.held.values().sorted_by(each => (each.priority, each.arrival)) {
+    if canceled.has(payment.id()) { continue }
     is_behind_reserve = ledger.open_to(payment) < payment.amount() <= ledger.room()
     rows.push(payment_row("held", payment, if is_behind_reserve { "behind a reserve" } else { "" }))
   }
@@ -109,6 +118,10 @@ pub fn status(ledger: Ledger, request: Request?, waiting: [Reserve], shows_all: 
   if shows_all {
     for _, release in ledger.released {
       rows.push(payment_row("released", release.payment, "{release.day}"))
+    }
+
+    for payment in ledger.canceled.values() + canceled.values() {
+      rows.push(payment_row("canceled", payment, ""))
     }
 
     for name, rejection in ledger.rejected {
