@@ -40,17 +40,30 @@ pub fn unjournaled(request: Request?, ledger: Ledger) -> Map<Text, Payment> {
   found
 }
 
+// A `watch` or a `round` that's starting copies the journal, which spoils a read. It then waits for
+// the lock, so the next read works.
+fn read_ledger(top: Path) -> Ledger {
+  loop {
+    return journal.read_ledger(top) catch error.Error { cause: :busy, .. } { continue }
+  }
+}
+
 // Cancels the hold that has this id and returns it, or returns none if there isn't one. A round
 // decides under the same lock, so the hold can't be released meanwhile or afterward.
 pub fn add(office: io.Folder, top: Path, typed: [u8]) -> Payment? {
   id = try typed.utf8()
   _lock = cap_request.lock(office)
   request = load(office)
-  current = journal.read_ledger(top)
+  current = read_ledger(top)
   earlier = unjournaled(request, current)
+
+  // A run that was killed may have left either of those unsynced, and the answer rests on both.
+  office.sync_tree("journal")
+  office.sync()
+
   hold = try current.held.get(id)
   if earlier.has(id) { return none }
-  office.save(file_name, json.encode(Request { holds: earlier.values() + [hold] }))
+  office.save(file_name, json.encode(Request { holds: (request?.holds else []) + [hold] }))
   hold
 }
 
