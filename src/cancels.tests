@@ -4,6 +4,7 @@ import system
 import server/scenarios { CommandResult, day, kill, move_clock, run_command, start_command, wait }
 import ./machine {
   cancel, instruction, names_in, paid, round, round_with, send, send_file, set_cap, status,
+  write_old_office,
 }
 import ./main
 
@@ -192,5 +193,14 @@ test "any id can be canceled, and a sender's text can't control the terminal" {
     expect run_command("cancel office '{system.decode_file_name(id)}'").stdout
       .ends_with(" 5000.00 to A\u{fffd}\u{fffd}[2J\n")
     expect round("1000").contains("held=2")
+  })
+}
+
+test "a hold from before there were cancels can be canceled" {
+  with_tool(() => {
+    write_old_office()
+    expect run_command("cancel office hold").stdout == "canceled hold, 750.00 to Ann\n"
+    _ = round("2000")
+    expect paid() == "" and rows() == ["released 1 300.00 paid", "canceled 3 750.00 hold"]
   })
 }

@@ -1,8 +1,9 @@
 // Helpers for the tests that run the real main on a simulated machine.
+import codec
 import io
 import json
 import server/scenarios {
-  kill, main_host, run_command, set_disk_fault, start_command, wait, write_file,
+  day, kill, main_host, move_clock, run_command, set_disk_fault, start_command, wait, write_file,
 }
 import ./outbox { Order }
 
@@ -92,3 +93,22 @@ pub fn round_with(reserves: Str) -> Text {
 pub fn status() -> Text { run_command("status office").stdout }
 
 pub fn cancel(id: Str) { expect run_command("cancel office {id}").exit_code == 0 }
+
+// The program wrote this on 2027-01-07, before it had reserves or cancels. Under a cap of 1000, it
+// had released 300 at priority 1 as "paid", and held 750 at priority 3 as "hold".
+const old_journal = """
+  0a323138343231333439362031200a0a3237323033313332383620313520815cf164c2bd5b195951
+  00c133ed1aa08601c1fab283bc22ed77ca9b84cc39d85d1ba95ec21930754470616964e043416e6e
+  0101c10fa083bc22ed77ca9b84cc39d85d1ba95ec21af8240144686f6c64e043416e6e03020a0a33
+  3737343830393734352031313820815cf161c053e40a0a33343531373939353839203d3134320a
+  """
+
+// It also sets the clock to that day.
+pub fn write_old_office() {
+  var journal = codec.from_hex(old_journal.replace("\n", "")) else panic("it's hex")
+  journal.grow_to(69632, 0)
+  write_file("office/journal/journal.0", journal)
+  write_file("office/journal/journal.1", "\n{"-".repeat(62)}\n")
+  write_file("office/journal.count", "2\n")
+  move_clock(day * -53)
+}

@@ -1,10 +1,9 @@
 // Room that's kept back for urgent payments, on a simulated machine that starts at 09:00 UTC.
-import codec
 import io
 import server/scenarios {
   day, main_host, move_clock, power_loss, run_command, start_command, wait, write_file,
 }
-import ./machine { collect, kill_round, names_in, paid, round_with, send, status }
+import ./machine { collect, kill_round, names_in, paid, round_with, send, status, write_old_office }
 import ./main
 
 with scenarios
@@ -274,24 +273,9 @@ test "whatever fails in a round, a restart keeps back just the same room" {
   })
 }
 
-// The program wrote this on 2027-01-07, before it had reserves. Under a cap of 1000, it had
-// released 300 at priority 1 as "paid", and held 750 at priority 3 as "hold".
-const old_journal = """
-  0a323138343231333439362031200a0a3237323033313332383620313520815cf164c2bd5b195951
-  00c133ed1aa08601c1fab283bc22ed77ca9b84cc39d85d1ba95ec21930754470616964e043416e6e
-  0101c10fa083bc22ed77ca9b84cc39d85d1ba95ec21af8240144686f6c64e043416e6e03020a0a33
-  3737343830393734352031313820815cf161c053e40a0a33343531373939353839203d3134320a
-  """
-
 test "an office from before reserves carries on, and its day's releases count toward one" {
   with_tool(() => {
-    var journal = codec.from_hex(old_journal.replace("\n", "")) else panic("it's hex")
-    journal.grow_to(69632, 0)
-    write_file("office/journal/journal.0", journal)
-    write_file("office/journal/journal.1", "\n{"-".repeat(62)}\n")
-    write_file("office/journal.count", "2\n")
-    move_clock(day * -53)
-
+    write_old_office()
     send("1", "paid", "300")
     _ = round_with("1=500")
     expect paid() == ""
