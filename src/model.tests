@@ -52,6 +52,8 @@ type Step =
   | next_hour
   | change_reserve(Priority, Reserve)
   | change_daily_reserve(Priority, Reserve?)
+  | cancel_hold(Earlier)
+  | cancel_any(Earlier)
 
 type Steps = List<Step> where it.size <= 40
 
@@ -65,6 +67,7 @@ data Model {
   spool: List<File> = [],
   waiting: List<Payment> = [],
   released: List<Release> = [],
+  canceled: List<Payment> = [],
   rejected: List<File> = [],
   day: Int = 0,
   changed_cap: Int? = none,
@@ -77,11 +80,19 @@ data Model {
 
 fn Model.pick_up(edit self, file: File) {
   (some(priority), some(tens)) = (file.priority, file.tens) else return @rejected.push(file)
+  if @canceled.any(payment => payment.id == file.id and payment.tens == tens) { return }
   known = @waiting + @released.map(release => release.payment)
   match known.first_where(payment => payment.id == file.id) {
     none => @waiting.push(Payment { id: file.id, priority, tens })
     some(first) => if first.tens != tens { @rejected.push(file) }
   }
+}
+
+// Returns what the command prints, which is nothing if it's refused.
+fn Model.cancel(edit self, id: Str) -> Text {
+  payment = @waiting.remove(@waiting.find_where(each => each.id == id) else return "")
+  @canceled.push(payment)
+  "canceled {id}, {payment.tens}0.00 to Ann\n"
 }
 
 fn Model.reserve(self, priority: Int) -> Reserve {
@@ -149,6 +160,7 @@ fn Model.states(self, daily_cap: Int) -> List<Text> {
   [1, 2, 3].filter_map(priority => @describe_reserve(priority))
     + @waiting.sorted_by(each => each.priority).map(each => @describe_hold(each, daily_cap))
     + @released.map(each => "released {each.describe()}")
+    + @canceled.map(each => "canceled {each.describe()}")
     + @rejected.map(each => "rejected {each.name}")
 }
 
@@ -158,7 +170,7 @@ fn real_states() -> List<Text> {
   run_command("status office --all").stdout.lines().filter_map(line => {
     words = line.words().list()
     match words {
-      ["priority" | "held" | "released", ..] => words.join(" ")
+      ["priority" | "held" | "released" | "canceled", ..] => words.join(" ")
       ["rejected", name, ..] => "rejected {original_name(name)}"
       else => none
     }
@@ -192,6 +204,7 @@ fn file_for(step: Step, name: Str, sent: [File]) -> File? {
     }
     :run_round | :crash(_, _, _) | :next_day | :change_cap(_) | :change_daily_cap(_) => none
     :next_hour | :change_reserve(_, _) | :change_daily_reserve(_, _) => none
+    :cancel_hold(_) | :cancel_any(_) => none
   }
 }
 
@@ -240,6 +253,18 @@ fn Trial.crash(edit self, phase: Phase, later_syncs: Int, cuts_power: Bool) {
   expect not @models.is_empty()
 }
 
+fn Trial.cancel(edit self, file: File) {
+  result = run_command("cancel office {file.id}")
+  expect result.exit_code == if result.stdout.is_empty() { 1 } else { 0 }
+  for earlier in replace(edit @models, []) {
+    var model = earlier
+    if model.cancel(file.id) == result.stdout { @models.push_unique(model) }
+  }
+
+  expect not @models.is_empty()
+  @sent.push(file)  // So it's likely to be corrected, or sent again.
+}
+
 fn Trial.run_round(edit self) {
   _ = round(@options())
   @collect()
@@ -283,13 +308,18 @@ fn check_steps(steps: [Step]) {
         _ = model.daily_reserves.swap_remove(priority)
         if given is some(reserve) { model.daily_reserves[priority] = reserve }
       }
+      :cancel_hold(back) => {
+        holds = trial.sent.filter(file => trial.models[0].waiting.any(each => each.id == file.id))
+        if earlier_file(holds, back) is some(file) { trial.cancel(file) }
+      }
+      :cancel_any(back) => if earlier_file(trial.sent, back) is some(file) { trial.cancel(file) }
       // The names sort against the order of arrival.
       else => if file_for(step, "p{200 - index}", trial.sent) is some(file) { trial.send(file) }
     }
   }
 }
 
-test "any run of files, rounds, crashes, days, caps and reserves gives each file the model's state" (
+test "any run of files, rounds, crashes, days and operators gives each file the model's state" (
   steps: Steps,
 ) with scenarios {
   set_time_limit(120s)
