@@ -24,11 +24,26 @@ pub fn load(office: io.Folder) -> Request? {
   }
 }
 
+pub fn holds_of(request: Request?) -> [Payment] {
+  if request is some(saved) { saved.holds } else { [] }
+}
+
 // Returns the canceled holds that the ledger still has as held, in order and by id. The request has
 // to be loaded before the ledger is read.
 pub fn unjournaled(request: Request?, ledger: Ledger) -> Map<Text, Payment> {
+  // It finds just the holds that were asked for, and passes over none.
+  claim if succeeds {
+    every id, hold in result { ledger.held.get(id) == hold and holds_of(request).has(hold) }
+  }
+
+  claim if succeeds {
+    every hold in holds_of(request) {
+      ledger.canceled.has(hold.instruction) or result.get(hold.id()) == hold
+    }
+  }
+
   var found = Map<Text, Payment>()
-  for hold in (request else return found).holds {
+  for hold in holds_of(request) {
     if ledger.canceled.has(hold.instruction) { continue }
     if ledger.held.get(hold.id()) != hold {
       fail error.other("cancels.json has {hold.id()}, which the journal doesn't hold")
@@ -63,7 +78,7 @@ pub fn add(office: io.Folder, top: Path, typed: [u8]) -> Payment? {
 
   hold = try current.held.get(id)
   if earlier.has(id) { return none }
-  office.save(file_name, json.encode(Request { holds: (request?.holds else []) + [hold] }))
+  office.save(file_name, json.encode(Request { holds: holds_of(request) + [hold] }))
   hold
 }
 

@@ -3,7 +3,7 @@ import bytes { Bytes }
 import error
 import io
 import server/wal
-import ./ledger { Event, Ledger, Rejection, paid_by }
+import ./ledger { Event, Ledger, Rejection, id_of, paid_by }
 import ./payment { Payment }
 import ./reserve
 
@@ -104,9 +104,22 @@ pub fn Journal.add_cancels(edit self, holds: Map<Text, Payment>) {
   proved require every id, hold in holds { @ledger.held.get(id) == hold }
 
   claim every _, hold in holds { @ledger.canceled.has(hold.instruction) }
+  claim every instruction, _ in (old @ledger).canceled { @ledger.canceled.has(instruction) }
   claim @ledger.undelivered == (old @ledger).undelivered
 
-  for _, hold in holds { @add(:canceled(hold)) }
+  for _, hold in holds {
+    invariant every instruction, _ in (old @ledger).canceled { @ledger.canceled.has(instruction) }
+    invariant @ledger.undelivered == (old @ledger).undelivered
+    invariant every id, each in holds {
+      if _rest.has(id) {
+        @ledger.held.get(id) == each
+      } else {
+        @ledger.canceled.has(each.instruction)
+      }
+    }
+
+    @add(:canceled(hold))
+  }
 }
 
 // Adds a round's rejections, which are keyed by the file's name.
@@ -143,8 +156,23 @@ pub fn Journal.add_in_turn(edit self, events: [Event]) {
     }
 
     proof reserve.keeps_the_same(@ledger.reserves, first.reserves, paid_by(events[..at]))
-    @add(event)
+    @add_turn(event)
   }
+}
+
+// This states the effect of one release or hold, which keeps the proof above small.
+fn Journal.add_turn(edit self, event: Event) {
+  proved require @ledger.accepts(event) and event is :released(_) | :held(_)
+
+  claim @ledger.follows(old @ledger, [event])
+  claim @uncommitted == old @uncommitted + [event]
+  claim every id: Text {
+    id_of(event) == id
+      or (@ledger.held.get(id) == (old @ledger).held.get(id)
+        and @ledger.released.get(id) == (old @ledger).released.get(id))
+  }
+
+  @add(event)
 }
 
 // Returns once the added events are on disk. After a failure the ledger is ahead of the disk, so

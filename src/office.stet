@@ -78,6 +78,15 @@ pub fn Office.run_round(edit self, seen: Arrivals = Arrivals.new()) -> spool.Lef
     }
   }
 
+  // Nothing is decided until every waiting cancel is in the ledger, and they wait until it's saved.
+  claim before Office.decide(current, _) {
+    any cancel_request.load(_) returned request {
+      every hold in cancel_request.holds_of(request) {
+        current.journal.ledger.canceled.has(hold.instruction)
+      }
+    }
+  }
+
   claim before cancel_request.remove(_) { Office.decide returned _ }
 
   @deliver()  // An earlier run may have been cut short.
@@ -90,6 +99,10 @@ pub fn Office.run_round(edit self, seen: Arrivals = Arrivals.new()) -> spool.Lef
   cancels = cancel_request.load(@folder)
   canceled = cancel_request.unjournaled(cancels, @journal.ledger)
   @journal.add_cancels(canceled)
+  prove every hold in cancel_request.holds_of(cancels) {
+    @journal.ledger.canceled.has(hold.instruction)
+  }
+
   batch = intake.read_batch(@folder, files, @journal.ledger)
   decisions = @decide(batch)
   if cancels is not none { cancel_request.remove(@folder) }
