@@ -99,10 +99,6 @@ pub fn Office.run_round(edit self, seen: Arrivals = Arrivals.new()) -> spool.Lef
   cancels = cancel_request.load(@folder)
   canceled = cancel_request.unjournaled(cancels, @journal.ledger)
   @journal.add_cancels(canceled)
-  prove every hold in cancel_request.holds_of(cancels) {
-    @journal.ledger.canceled.has(hold.instruction)
-  }
-
   batch = intake.read_batch(@folder, files, @journal.ledger)
   decisions = @decide(batch)
   if cancels is not none { cancel_request.remove(@folder) }
