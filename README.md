@@ -34,6 +34,25 @@ what each reserve keeps, and which holds are `behind a reserve`.
 
 Once an office has had a reserve, a version of payout from before reserves refuses its journal.
 
+## Canceling a hold
+
+    ./payout cancel office van    # prints: canceled van, 400.00 to Bo
+
+This cancels the hold that has exactly that id, at once and for good, whether or not `watch` is
+running. If nothing is held under that id, it exits with 1. `status --all` lists what's been
+canceled. It has to read the journal, so run it as the office's own user.
+
+The sender may then send a corrected instruction under the same id, which is a new arrival. **It has
+to differ** in its payee, amount or reference. An unchanged one is a repeat, from any folder, and
+stays canceled.
+
+If cancels.json is damaged, nothing is released. Stop `watch`, remove the file, cancel again each
+hold that was canceled since the last round, and only then start it.
+
+**Restart `watch` after upgrading, and before the first cancel.** A version of payout from before
+cancels ignores cancels.json, and would pay its holds. Once a round has journaled a cancel, such a
+version refuses the journal.
+
 ## What the cap doesn't cover
 A release is made once it's journaled. If a crash or a slow round keeps it from the outbox until
 after midnight, it takes up the new day's room too, but there are two limits to that.
@@ -50,18 +69,20 @@ All of it has to be on one local file system.
 | spool/N/ | New instructions of priority N, at any depth. A lower number goes first. |
 | outbox/ | A JSON file for each release, numbered in order, with its instruction, priority and day. |
 | rejected/ | The malformed files. The log and `status --all` say what's wrong with each. |
-| journal/ | Every release, hold, cap and reserve. It's the only record of the holds, so keep it. |
+| journal/ | Every release, hold, cancel, cap and reserve. No other file has the holds, so keep it. |
 | journal.count | How many records the journal has, which shows if it has lost any. |
 | cap.json, reserve-N.json | An operator's changes that are waiting for the next round. |
+| cancels.json | The cancels since the last round. They're in force already, so keep it. |
 | intake/, staging/ | A round's work in progress. Leave them alone, even after a crash. |
 
 **A journal that's behind its count,** as a restored backup may be, is refused. It would pay again
 what it doesn't know was paid. Removing journal.count accepts it as it is, so check its holds and
 its day's total against the bank first. Nothing can tell if the whole office is restored.
 
-**Senders** give each payment an `id` that's never used for another, a `payee`, a positive `amount`
-in whole cents, and optionally a `reference`. It's safe to send a file again. A name that begins
-with a dot is ignored, so write under one and then rename.
+**Senders** give each payment an `id` that's never used for another, except to correct a canceled
+one. It also has a `payee`, a positive `amount` in whole cents, and optionally a `reference`. It's
+safe to send a file again. A name that begins with a dot is ignored, so write under one and then
+rename.
 
 **The outbox's reader** has to ignore names that begin with a dot. To pay a file just once, it
 should move the file out and sync the outbox before it pays.
@@ -78,9 +99,13 @@ Of the ledger, which every decision goes through before it's journaled:
 - An operator's reserve takes the place of the daily one until it's changed again or the day ends. A
   daily reserve changes only by its own event.
 - No id is released twice, a release is never undone, and no payment is both held and released.
-- A hold lasts until that same payment is released, and that release is accepted once it fits the
-  room that's open to it.
-- A rejection lasts, and nothing is held, released or rejected but by its own event.
+- A hold lasts until that same payment is released or canceled, and its release is accepted once it
+  fits the room that's open to it.
+- Any hold can be canceled, and nothing else can. That frees its id, and changes no other payment,
+  nor the room or the reserves.
+- Cancels are kept for good and in order, and a canceled instruction is never held again, or
+  released.
+- A rejection lasts, and nothing is held, released, canceled or rejected but by its own event.
 - An operator's cap lasts until it's changed again or the day ends, and a day is never reopened. The
   daily cap, and a day's charge for late releases, change only by their own events.
 - Releases are numbered 1, 2, 3 and so on. Each waits for the outbox, once and in order, from when
@@ -95,6 +120,7 @@ Of a round, given the files that it has picked up and what they were read to say
 
 Of the steps within one run:
 - The ledger changes only by replaying the journal, or by an event that's queued for its next write.
+- A round decides nothing until the ledger has every cancel that it read from cancels.json.
 - A release is staged before it's journaled. The outbox is given just the waiting releases, only
   after the journal's write has succeeded, and a delivery is only recorded after it has finished.
 - A picked-up file or an operator's request is only cleared away after its round is journaled.
@@ -113,12 +139,13 @@ Everything else to do with files and time: finding files, telling a valid instru
 malformed one, the order of arrival, which day it is, which cap and reserves an operator or the
 command line has set, when a reserve's time has come, which releases count as late, that a restart
 gets the same ledger back, that journal.count keeps up with the journal, and the moves that deliver
-each release once. So is what `status` and the log say.
+each release once. So is what `status` and the log say, and the `cancel` command itself: that it
+saves the right hold, that this outlasts a crash, and that no round releases the hold meanwhile.
 
 The tests compare the whole program with a model of the spec, over generated runs of payments,
-repeats, clashing ids, malformed files, caps, reserves, hours, days, kills and power cuts, and check
-that each file ends in one state. Others simulate kills, power cuts and disk failures throughout a
-round, and delay releases over one or two midnights and a change of cap. They also damage and
-restore the journal, open one from before reserves, and have files arrive, senders write and
-midnight come at each file operation of a round. The scripts in test/ use real files and kills, with
-several senders or operators at once.
+repeats, clashing ids, malformed files, caps, reserves, cancels, hours, days, kills and power cuts,
+and check that each file ends in one state. Others simulate kills, power cuts and disk failures
+throughout a round and a cancel, and delay releases over one or two midnights and a change of cap.
+They also damage and restore the journal, open one from before reserves, and have files arrive,
+senders write, operators cancel and midnight come at each file operation of a round. The scripts in
+test/ use real files and kills, with several senders or operators at once.
