@@ -134,7 +134,16 @@ pub fn Journal.add_rejections(edit self, rejections: Map<Text, Rejection>) {
     and identical(@ledger.canceled, (old @ledger).canceled)
     and @ledger.undelivered == (old @ledger).undelivered
 
-  for _, rejection in rejections { @add(:rejected(rejection)) }
+  for _, rejection in rejections {
+    // The prover can find these itself, but takes much longer.
+    invariant identical(@ledger.held, (old @ledger).held)
+      and identical(@ledger.released, (old @ledger).released)
+      and identical(@ledger.canceled, (old @ledger).canceled)
+      and @ledger.undelivered == (old @ledger).undelivered
+    invariant every name, _ in rejections { @ledger.rejected.has(name) == not _rest.has(name) }
+
+    @add(:rejected(rejection))
+  }
 }
 
 // Adds a round's releases and holds.
