@@ -88,59 +88,69 @@ rename.
 should move the file out and sync the outbox before it pays.
 
 ## What's proved
-Of the ledger, which every decision goes through before it's journaled:
-- A release never takes the sum of its day's releases past the cap that's then in force, even with
-  the earlier releases that were charged to that day as late.
-- A release leaves room for all that's kept for more urgent priorities, so each of them can still
-  take what its reserve keeps.
-- A reserve keeps its amount less the sum of its day's releases of just its priority, never less
-  than 0, and nothing once it's ended. It's ended only by its own event, and until it's replaced or
-  the day ends.
-- An operator's reserve takes the place of the daily one until it's changed again or the day ends. A
-  daily reserve changes only by its own event.
+The proofs cover the program's decisions, and the order of its steps within one run. They stop at
+the calls that read, write, move and lock files, and don't cover a crash. So it's only tested that
+nobody is paid twice, and that no hold or cancel is lost, across crashes and restarts. They say what
+holds of a round that succeeds, and not that it will.
+
+Of the *ledger*, which is the program's record of the payments, the cap and the reserves. It changes
+by *events*, such as a release or a new day, and those are what the journal keeps.
+- A release never takes its day's total past the cap that's then in force, even counting the late
+  releases that were charged to that day.
+- A release leaves room for all that's kept for more urgent priorities. That room can still be lost
+  to an even more urgent payment, a lower cap or a late release.
+- A reserve keeps its amount less the day's releases of just its priority, and never less than 0.
+  Once its time is recorded as having come, it keeps nothing until it's replaced or the day ends.
+- An operator's cap or reserve takes the place of the daily one until it's changed again or the day
+  ends. A day is never reopened.
 - No id is released twice, a release is never undone, and no payment is both held and released.
-- A hold lasts until that same payment is released or canceled, and its release is accepted once it
-  fits the room that's open to it.
+- A hold lasts until that same payment is released or canceled, and it can be released once it fits
+  the room that's open to it.
 - Any hold can be canceled, and nothing else can. That frees its id, and changes no other payment,
   nor the room or the reserves.
-- Cancels are kept for good and in order, and a canceled instruction is never held again, or
-  released.
-- A rejection lasts, and nothing is held, released, canceled or rejected but by its own event.
-- An operator's cap lasts until it's changed again or the day ends, and a day is never reopened. The
-  daily cap, and a day's charge for late releases, change only by their own events.
-- Releases are numbered 1, 2, 3 and so on. Each waits for the outbox, once and in order, from when
-  it's made until a delivery is recorded, and never again.
+- The ledger keeps its cancels for good and in order, and never again holds or releases an
+  instruction with the same id, payee, amount and reference. **A cancel only reaches the ledger at
+  the next round.** That it lasts until then is only tested.
+- A rejection lasts.
+- Nothing is held, released, canceled or rejected without an event that says so. The same goes for a
+  change to the daily cap, a daily reserve or a day's charge for late releases, and for a reserve's
+  time coming.
+- Releases are numbered 1, 2, 3 and so on. Each is queued for the outbox once, in that order, and
+  stays queued until its delivery is recorded.
 
-Of a round, given the files that it has picked up and what they were read to say:
-- Each file is a new payment, a repeat of a known one, or rejected. None is passed over.
-- Every hold and every new payment gets one turn, by priority and then by arrival number.
+Of a round, given the files that it reads, and what they were read to say:
+- Each of those files is a new payment, a repeat of a known one, or rejected. None is passed over.
+- Every hold and every new payment gets one turn, by priority and then by the order of arrival that
+  it was given.
 - A payment is held exactly if it's more than the room that the earlier turns left open to it. Once
   the round is decided, nothing is held that fits the room that's open to it.
-- The ledger accepts all that a round decides.
+- All that a round decides keeps the ledger's rules above.
 
 Of the steps within one run:
-- The ledger changes only by replaying the journal, or by an event that's queued for its next write.
+- Every event that changes the ledger was read from the journal, or is queued for its next write.
 - A round decides nothing until the ledger has every cancel that it read from cancels.json.
-- A release is staged before it's journaled. The outbox is given just the waiting releases, only
-  after the journal's write has succeeded, and a delivery is only recorded after it has finished.
+- A release is put in staging/ before it's journaled. The outbox is given just the queued releases,
+  and only after the journal's write has succeeded. Their delivery is only recorded after that.
 - A picked-up file or an operator's request is only cleared away after its round is journaled.
-- The text of an outbox file reads back as its release's id, payee, amount, reference, priority,
-  day and number, and no two releases get the same file name.
-
-The proofs stop at the calls that read, write and move files, and don't cover a crash. They say what
-holds of a round that succeeds, and not that it will.
+- The text that's made for an outbox file reads back as its release's id, payee, amount, reference,
+  priority, day and number, and no two releases get the same file name.
 
 ## What's checked at run time
 Each event is checked against the ledger's rules as the journal is replayed, and a journal that
 breaks them is refused. So is one with fewer records than journal.count says.
 
 ## What's only tested
-Everything else to do with files and time: finding files, telling a valid instruction from a
-malformed one, the order of arrival, which day it is, which cap and reserves an operator or the
-command line has set, when a reserve's time has come, which releases count as late, that a restart
-gets the same ledger back, that journal.count keeps up with the journal, and the moves that deliver
-each release once. So is what `status` and the log say, and the `cancel` command itself: that it
-saves the right hold, that this outlasts a crash, and that no round releases the hold meanwhile.
+Everything else to do with files and time:
+- Finding files, telling a valid instruction from a malformed one, and each one's priority and order
+  of arrival.
+- Which day it is, which cap and reserves an operator or the command line has set, when a reserve's
+  time has come, and which releases count as late.
+- That a restart gets the same ledger back, and that journal.count keeps up with the journal.
+- Writing each release's text to its own file, and the moves that deliver it once.
+- That the `cancel` command saves the right hold, and that this outlasts a crash.
+- That a `cancel`, `cap` or `reserve` which meets a round comes wholly before its decisions or after
+  them, so that it isn't lost and a canceled hold isn't released meanwhile.
+- What `status` and the log say.
 
 The tests compare the whole program with a model of the spec, over generated runs of payments,
 repeats, clashing ids, malformed files, caps, reserves, cancels, hours, days, kills and power cuts,
