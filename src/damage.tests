@@ -1,25 +1,13 @@
 // A journal that has lost something, which would otherwise forget a hold or pay twice.
-import server/scenarios { read_file_bytes, remove_file, run_command, write_file }
-import ./machine { collect, kill_round, names_in, paid, round, send, set_cap }
+import server/scenarios { remove_file, run_command, write_file }
+import ./machine {
+  Backup, back_up, collect, kill_round, names_in, paid, restore, round, send, set_cap,
+}
 import ./main
 
 with scenarios
 
 fn with_tool(scene: fn()) { scenarios.run(main.main, autostart: false, scene) }
-
-// The contents of the journal's files, by name.
-type Backup = Map<Text, List<u8>>
-
-fn back_up() -> Backup {
-  Map.of(names_in("journal"), name => {
-    (name, read_file_bytes("office/journal/{name}") else panic("it was just listed"))
-  })
-}
-
-fn restore(backup: Backup) {
-  for name in names_in("journal") { remove_file("office/journal/{name}") }
-  for name, contents in backup { write_file("office/journal/{name}", contents) }
-}
 
 test "a journal that's restored from before a hold's release doesn't pay it again" {
   with_tool(() => {

@@ -2,6 +2,7 @@
 import codec
 import io
 import json
+import sim
 import server/scenarios {
   day, kill, main_host, move_clock, run_command, set_disk_fault, start_command, wait, write_file,
 }
@@ -67,6 +68,14 @@ pub fn kill_round(daily_cap: Str, later_syncs: Int, is_time: fn() -> Bool) {
   set_disk_fault(:ok)
 }
 
+// Kills a round just before one of its file operations. Returns its log, or none if it ended first.
+pub fn kill_round_at(operation: Int, daily_cap: Str) -> Text? {
+  process = start_command("round office --cap {daily_cap}")
+  (_, killed) =
+    sim.pause_at_file_operation(operation, 1m, () => process.wait_for_exit(1m), _ => kill())
+  if killed is none { none } else { process.stderr() }
+}
+
 // Plays the bank's side, which takes each file out of the outbox for good.
 pub fn collect_orders() -> List<Order> {
   taken = orders()
@@ -93,6 +102,20 @@ pub fn round_with(reserves: Str) -> Text {
 pub fn status() -> Text { run_command("status office").stdout }
 
 pub fn cancel(id: Str) { expect run_command("cancel office {id}").exit_code == 0 }
+
+// The contents of the journal's files, by name.
+pub type Backup = Map<Text, List<u8>>
+
+pub fn back_up() -> Backup {
+  Map.of(names_in("journal"), name => {
+    (name, scenarios.read_file_bytes("office/journal/{name}") else panic("it was just listed"))
+  })
+}
+
+pub fn restore(backup: Backup) {
+  for name in names_in("journal") { scenarios.remove_file("office/journal/{name}") }
+  for name, contents in backup { write_file("office/journal/{name}", contents) }
+}
 
 // The program wrote this on 2027-01-07, before it had reserves or cancels. Under a cap of 1000, it
 // had released 300 at priority 1 as "paid", and held 750 at priority 3 as "hold".
