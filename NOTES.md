@@ -32,6 +32,9 @@ The owner has settled the earlier ones:
 8. Canceling a hold changes no other payment's state or place, and neither the day's room nor what a
    reserve keeps.
 9. A cancel that has been confirmed isn't lost in a crash or a restart, so that payment never goes.
+   Only restoring a journal from before it undoes it.
+10. What appears in the outbox is exactly the payment that was released under that number, and it
+    appears at most once.
 
 ## Other rules
 - A file that repeats an earlier payment's instruction is logged and removed. The payment keeps its

@@ -75,10 +75,6 @@ All of it has to be on one local file system.
 | cancels.json | The cancels since the last round. They're in force already, so keep it. |
 | intake/, staging/ | A round's work in progress. Leave them alone, even after a crash. |
 
-**A journal that's behind its count,** as a restored backup may be, is refused. It would pay again
-what it doesn't know was paid. Removing journal.count accepts it as it is, so check its holds and
-its day's total against the bank first. Nothing can tell if the whole office is restored.
-
 **Senders** give each payment an `id` that's never used for another, except to correct a canceled
 one. It also has a `payee`, a positive `amount` in whole cents, and optionally a `reference`. It's
 safe to send a file again. A name that begins with a dot is ignored, so write under one and then
@@ -86,6 +82,25 @@ rename.
 
 **The outbox's reader** has to ignore names that begin with a dot. To pay a file just once, it
 should move the file out and sync the outbox before it pays.
+
+## Restoring the journal
+A journal that's behind its count, as a restored backup may be, is refused. It would pay again what
+it doesn't know was paid. Removing journal.count accepts it as it is. Nothing can tell if the whole
+office is restored. Either way, do all of this before the next `round` or `watch`:
+1. **Let the reader empty the outbox, and check `status --all` against the bank.** Cancel each hold
+   that has been paid since the backup. Today's payments since then are missing from the day's
+   total, so take them off with `cap`.
+2. **A restore undoes the cancels since the backup, and the bank can't show them.** Find them in the
+   log's `canceled` lines and the operators' own records, and cancel each of those holds again. If
+   cancels.json is refused, note its holds too, and remove it.
+3. **A restore uses release numbers again,** from the last one that the backup has. Tell the reader,
+   which has to tell payments apart by `id`, and mustn't skip or overwrite a file for its number.
+4. The payments that arrived since the backup are forgotten. Have the senders send again just those
+   that were neither paid nor canceled, since any other would be paid as new. For the same reason,
+   remove any file of a paid or canceled one that's in spool/, or that a kill left in intake/.
+
+What a killed round had yet to deliver needs no care. If the backup doesn't have that release, its
+file is discarded, and the payment gets a new turn.
 
 ## What's proved
 The proofs cover the program's decisions, and the order of its steps within one run. They stop at

@@ -7,6 +7,7 @@
 // A power failure can half undo a move between folders, and bring back a staged file that the
 // reader has already paid. So the file enters outbox/ under a hidden name, and gets its real one
 // when staging/ has lost it for good.
+import error
 import io
 import json { Json }
 import time { Date }
@@ -55,19 +56,38 @@ fn file_name(release: Release) -> Text { "{release.number.zero_pad(12)}.json" }
 fn staged_path(release: Release) -> Text { "staging/{file_name(release)}" }
 fn hidden_path(release: Release) -> Text { "outbox/.{file_name(release)}" }
 
+// Other names that begin with a dot may be the reader's own.
+fn hidden_number(name: Str) -> Int? {
+  digits = try (try name.strip_prefix(".")).strip_suffix(".json")
+  if digits.size == 12 { digits.parse_digits(10) } else { none }
+}
+
 pub proof fn names_never_clash(first: Release, second: Release) {
   require 0 < first.number < second.number
 
   claim file_name(first) != file_name(second)
 }
 
-// Makes the folders, and removes what was staged for a round that never reached the journal.
+// A restored journal uses numbers again, so a file's name doesn't show whose it is.
+fn has_file(folder: io.Folder, path: Str, release: Release) -> Bool {
+  saved = folder.read(path) catch io.Error { reason: :missing, .. } { return false }
+  saved == contents(release).bytes
+}
+
+// Makes the folders, and removes the files of releases that the journal doesn't have. Their round
+// never reached it, or it has been restored from before them.
 pub fn prepare(office: io.Folder, release_count: Int) {
   office.make_folders("outbox")
   office.make_folders("staging")
   for name in office.list_names("staging") {
     is_journaled = name.trim_suffix(".json").to_int() is some(number) and number <= release_count
     if not is_journaled { office.remove("staging/{name}", durable: false) }
+  }
+
+  for name in office.list_names("outbox") {
+    if hidden_number(name) is some(number) and number > release_count {
+      office.remove("outbox/{name}", durable: false)
+    }
   }
 }
 
@@ -95,9 +115,16 @@ pub type Outcome = done | out_of_time(just_gone: Int?)
 // no.
 pub fn deliver(office: io.Folder, releases: [Release], is_in_time: fn() -> Bool) -> Outcome {
   for release in releases {
-    if office.exists(staged_path(release)) and not office.exists(hidden_path(release)) {
-      office.rename_new(staged_path(release), hidden_path(release), durable: false)
+    if not is_on_the_way(office, release) or has_file(office, hidden_path(release), release) {
+      continue
     }
+
+    if not has_file(office, staged_path(release), release) {
+      fail error.other("the file that's waiting for {release.payment.id()} isn't its own")
+    }
+
+    office.remove(hidden_path(release), durable: false)
+    office.rename_new(staged_path(release), hidden_path(release), durable: false)
   }
 
   office.sync("outbox")
