@@ -36,11 +36,13 @@ pub fn files_below(folder: Str) -> List<Text> {
 }
 
 // The outbox's reader leaves hidden files alone.
-pub fn order_names() -> List<Text> { names_in("outbox").filter(name => not name.starts_with(".")) }
+pub fn order_names(folder: Str = "outbox") -> List<Text> {
+  names_in(folder).filter(name => not name.starts_with("."))
+}
 
-pub fn orders() -> List<Order> {
-  order_names().map(name => {
-    contents = scenarios.read_file("office/outbox/{name}") else panic("it was just listed")
+pub fn orders(folder: Str = "outbox") -> List<Order> {
+  order_names(folder).map(name => {
+    contents = scenarios.read_file("office/{folder}/{name}") else panic("it was just listed")
     json.try_decode<Order>(contents) else panic("an order is incomplete")
   })
 }
