@@ -1,7 +1,9 @@
 // Readers that take the outbox as a whole folder.
 import io
 import sim
-import server/scenarios { main_host, run_command, start_command, wait }
+import server/scenarios {
+  kill, main_host, power_loss, run_command, set_disk_fault, start_command, wait,
+}
 import ./machine { kill_round_at, names_in, order_names, orders, paid, round, send }
 import ./main
 
@@ -26,7 +28,7 @@ test "if the outbox is moved while 500 payments are appearing, each appears once
     _ = round("1000")
     ids = List.filled_by(500, at => "p{at.zero_pad(3)}")
     for id in ids { send("1", id, "1") }
-    scenarios.set_disk_fault(:slow(1s))
+    set_disk_fault(:slow(1s))
     command = each("round", "watch")
     process = start_command("{command} office --cap 1000")
     while order_names().is_empty() { wait(1s) }
@@ -34,7 +36,7 @@ test "if the outbox is moved while 500 payments are appearing, each appears once
     make_outbox()
     wait(10m)
     expect process.exit_code() == if command == "round" { some(0) } else { none }
-    scenarios.kill()
+    kill()
     for _ in 0..2 {
       expect ids_in("batch") + ids_in("outbox") == ids
       _ = round("1000")
@@ -79,5 +81,125 @@ test "the outbox can be taken once a round has finished" {
     _ = round("1000")
     expect names_in("batch") == ["000000000001.json"] and ids_in("batch") == ["rent"]
     expect names_in("outbox") == ["000000000002.json"] and paid() == "tax"
+  })
+}
+
+type Taking = move_it | move_and_replace | remove_it | remove_and_replace
+
+// `paid` has each id that the reader has seen. It goes on reading the folders that it has moved.
+data Reader { paid: List<Text> = [], batches: List<Text> = [] }
+
+fn Reader.read(edit self) {
+  for folder in @batches + ["outbox"] {
+    if not names_in("").has(folder) { continue }
+    @paid += ids_in(folder)
+    for name in order_names(folder) { in_office(office => office.remove("{folder}/{name}")) }
+  }
+}
+
+fn Reader.take_outbox(edit self, taking: Taking) {
+  @read()
+  if not names_in("").has("outbox") { return }
+  if taking is :move_it | :move_and_replace {
+    batch = "batch{@batches.size}"
+    move_outbox(batch)
+    @batches.push(batch)
+  } else {
+    in_office(office => office.remove_tree("outbox"))
+  }
+
+  if taking is :move_and_replace | :remove_and_replace { make_outbox() }
+}
+
+fn send_three() {
+  _ = round()
+  for id in ["a", "b", "c"] { send("1", id, "1") }
+}
+
+test "whenever the outbox is taken from a running round, each release appears once, in order" {
+  set_time_limit(120s)
+  with_tool(() => {
+    send_three()
+    (taking, operation) = (each(Taking.all), each(1..=400))
+    (_, taken) = sim.pause_at_file_operation(
+      operation,
+      1m,
+      () => round(),
+      _ => {
+        var reader = Reader {}
+        reader.take_outbox(taking)
+        reader
+      },
+    )
+
+    if operation == 400 { expect taken is none }  // So no operation was left out.
+    var reader = take taken else return
+    reader.read()
+    expect reader.paid == ["a", "b", "c"]
+
+    // Nothing is left to stop the reader from removing a folder that it has finished.
+    for batch in reader.batches { expect names_in(batch).is_empty() }
+    _ = round()
+    expect paid() == ""
+  })
+}
+
+type Syncs = Int where 0 <= it <= 6
+
+// A round has decided. The outbox may be taken before it's killed, and again afterward.
+data Mishap { at: Syncs, during: Taking?, kill_after: Syncs, cuts_power: Bool, afterward: Taking? }
+
+type Mishaps = List<Mishap> where 1 <= it.size <= 3
+
+// Does as README.md says for each release that the log has as in doubt.
+fn Reader.settle(edit self, log: Str) {
+  @read()
+  for line in log.lines().filter(line => line.starts_with("error: in doubt")) {
+    [_, id, _, file, ..] = line.split('"').list() else panic("it has an id and a file")
+    settled = file.replace(".doubt", if @paid.has(id) { ".sent" } else { ".json" })
+    in_office(office => office.rename(file, settled))
+  }
+}
+
+fn Reader.suffer(edit self, mishap: Mishap) {
+  set_disk_fault(:slow(1s), optional: true)
+  process = start_command("round office --cap 100")
+  wait(500ms)
+  while process.exit_code() is none and not process.stderr().contains("released") { wait(1s) }
+  wait(1s * mishap.at)
+  if mishap.during is some(taking) {
+    main_host().pause(400ms)
+    set_disk_fault(:ok)
+    @take_outbox(taking)
+    set_disk_fault(:slow(1s), optional: true)
+  }
+
+  wait(1s * mishap.kill_after)
+  exit_code = process.exit_code()
+  kill()
+  set_disk_fault(:ok)
+  if mishap.cuts_power { power_loss() }
+  if mishap.afterward is some(taking) { @take_outbox(taking) }
+  if exit_code == 1 { @settle(process.stderr()) }
+}
+
+test "through any kills and takings, each release appears once, if need be by settling it" (
+  mishaps: Mishaps,
+) {
+  set_time_limit(120s)
+  with_tool(() => {
+    send_three()
+    var reader = Reader {}
+    for mishap in mishaps { reader.suffer(mishap) }
+    result = run_command("round office --cap 100")
+    if result.exit_code != 0 {
+      expect result.exit_code == 1 and mishaps.any(it => (it.during else it.afterward) is not none)
+      reader.settle(result.stderr)
+    }
+
+    _ = round()
+    reader.read()
+    expect reader.paid.sorted() == ["a", "b", "c"]
+    expect names_in("outbox").is_empty() and names_in("staging").is_empty()
   })
 }
