@@ -35,6 +35,8 @@ The owner has settled the earlier ones:
    Only restoring a journal from before it undoes it.
 10. What appears in the outbox is exactly the payment that was released under that number, and it
     appears at most once.
+11. A release that never appeared is never passed over in silence. Where the program can't tell
+    whether one did, it never guesses.
 
 ## Other rules
 - A file that repeats an earlier payment's instruction is logged and removed. The payment keeps its
@@ -85,4 +87,7 @@ The owner has settled the earlier ones:
 - Nothing is released if the journal is missing or damaged, or if journal.count, cap.json, a
   reserve-N.json or cancels.json is damaged. Nor is it if cancels.json has a payment that the
   journal has neither held nor canceled.
+- If the outbox is removed under a running round, the releases that hadn't appeared go to a new one.
+- While any release is in doubt, no file is picked up and nothing is delivered. `status` lists it as
+  released. One that's settled as never sent is late, like any other, if its day has ended.
 - Ids are remembered for good, so the journal and the program's memory grow with each payment.

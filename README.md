@@ -73,7 +73,7 @@ All of it has to be on one local file system.
 | journal.count | How many records the journal has, which shows if it has lost any. |
 | cap.json, reserve-N.json | An operator's changes that are waiting for the next round. |
 | cancels.json | The cancels since the last round. They're in force already, so keep it. |
-| intake/, staging/ | A round's work in progress. Leave them alone, even after a crash. |
+| intake/, staging/ | A round's work in progress. Leave them alone, even after a crash, except as below. |
 
 **Senders** give each payment an `id` that's never used for another, except to correct a canceled
 one. It also has a `payee`, a positive `amount` in whole cents, and optionally a `reference`. It's
@@ -81,7 +81,34 @@ safe to send a file again. A name that begins with a dot is ignored, so write un
 rename.
 
 **The outbox's reader** has to ignore names that begin with a dot. To pay a file just once, it
-should move the file out and sync the outbox before it pays.
+should move the file out and sync the outbox before it pays. It may take the whole folder, and a
+round makes a new one if it's missing, but there are limits to that unless no round is running:
+- **A folder that's moved may go on filling,** since a delivery ends where it began. Keep taking
+  files out of it, and remove it only by `rmdir`, which fails until it's finished. `rm -r` can
+  delete a payment that has only just appeared, and the program can't know that it went unread.
+- **Taking the folder from a round that then crashes, or has crashed, stops the office** until the
+  releases in doubt are settled.
+- **Never remove or rename just some of the dot names.** After a crash, a file that's gone while the
+  `.batch` mark is still there is taken to have appeared.
+
+## Releases in doubt
+If the program can't tell whether a release appeared, `round` and `watch` release nothing and exit
+with 1. At every start they log a line for each such release:
+
+    error: in doubt id="rent" amount=700.00 file="staging/000000000001.doubt"
+
+Stop the supervisor, find out whether the reader got each one, and rename its file to say so:
+
+    cd office/staging
+    mv 000000000001.doubt 000000000001.sent    # the reader got it, so it isn't sent again
+    mv 000000000001.doubt 000000000001.json    # it didn't, so the next round sends it
+
+In a folder that was moved, one that never appeared is still there under a dot name, such as
+.000000000001.json. If the folder was removed, only the reader or the bank can say. Afterward,
+delete the old folder's dot names. Don't pay them, or put the folder back.
+
+An older version leaves no mark. So if it was killed while delivering, each of that round's files
+that the reader has taken since is in doubt. To avoid that, let it finish a round before upgrading.
 
 ## Restoring the journal
 A journal that's behind its count, as a restored backup may be, is refused. It would pay again what
@@ -99,8 +126,8 @@ office is restored. Either way, do all of this before the next `round` or `watch
    that were neither paid nor canceled, since any other would be paid as new. For the same reason,
    remove any file of a paid or canceled one that's in spool/, or that a kill left in intake/.
 
-What a killed round had yet to deliver needs no care. If the backup doesn't have that release, its
-file is discarded, and the payment gets a new turn.
+If the backup doesn't have a release that a killed round had yet to deliver, its file is discarded,
+and the payment gets a new turn. A backup that was made during a delivery may leave some in doubt.
 
 ## What's proved
 The proofs cover the program's decisions, and the order of its steps within one run. They stop at
@@ -161,7 +188,8 @@ Everything else to do with files and time:
 - Which day it is, which cap and reserves an operator or the command line has set, when a reserve's
   time has come, and which releases count as late.
 - That a restart gets the same ledger back, and that journal.count keeps up with the journal.
-- Writing each release's text to its own file, and the moves that deliver it once.
+- Writing each release's text to its own file, the moves that deliver it once, and telling whether
+  it has appeared or is in doubt.
 - That the `cancel` command saves the right hold, and that this outlasts a crash.
 - That a `cancel`, `cap` or `reserve` which meets a round comes wholly before its decisions or after
   them, so that it isn't lost and a canceled hold isn't released meanwhile.
@@ -172,5 +200,6 @@ repeats, clashing ids, malformed files, caps, reserves, cancels, hours, days, ki
 and check that each file ends in one state. Others simulate kills, power cuts and disk failures
 throughout a round and a cancel, and delay releases over one or two midnights and a change of cap.
 They also damage and restore the journal, open one from before reserves, and have files arrive,
-senders write, operators cancel and midnight come at each file operation of a round. The scripts in
-test/ use real files and kills, with several senders or operators at once.
+senders write, operators cancel, readers take the outbox and midnight come at each file operation of
+a round. Generated runs mix kills and power cuts with restores, and with readers that take the
+outbox. The scripts in test/ use real files and kills, with several senders or operators at once.

@@ -155,7 +155,7 @@ test "a file that goes out after a pause over midnight takes up the new day's ro
       1m,
       () => round(),
       _ => {
-        is_hidden = names_in("outbox") == [".000000000001.json"]
+        is_hidden = names_in("outbox").has(".000000000001.json")
         if is_hidden { move_clock(day) }
         is_hidden
       },

@@ -10,7 +10,7 @@ import ./cancel_request
 import ./cap_request
 import ./intake
 import ./journal { Journal }
-import ./ledger { Cap, Event, paid_by }
+import ./ledger { Cap, Event, Release, paid_by }
 import ./outbox
 import ./report
 import ./reserve { Reserve }
@@ -45,7 +45,7 @@ pub fn Office.open(
 
   // The journal's lock keeps a second copy of the program out, so it comes before any other change.
   opened = Journal.open(top)
-  outbox.prepare(folder, opened.ledger.released.size)
+  outbox.prepare(folder, opened.ledger)
   for name in ["spool", "intake", "rejected"] { folder.make_folders(name) }
   Office { folder, journal: opened, daily_cap, daily_reserves, zone: local_zone }
 }
@@ -143,7 +143,7 @@ fn Office.decide(edit self, batch: intake.Batch) -> List<Event> {
   }
 
   today = @today()
-  @update_day(today)
+  @update_day(today, _ => false)
   if today < @journal.ledger.day {
     logging.warn("the clock has gone back, so the later day goes on", [
       ("day", "{@journal.ledger.day}"),
@@ -207,15 +207,13 @@ fn Office.update_reserves(edit self, requests: [reserve_request.Request], today:
   }
 }
 
-// A new day is charged for the releases that are still on their way, and for `just_gone`.
-fn Office.update_day(edit self, today: Date, just_gone: Int? = none) {
+// A new day is charged for the undelivered releases that are late.
+fn Office.update_day(edit self, today: Date, is_late: fn(Release) -> Bool) {
   claim @journal.ledger.has_states_of(old @journal.ledger)
 
   if today > @journal.ledger.day {
-    late = @journal.ledger.undelivered.filter(
-      release => release.number == just_gone or outbox.is_on_the_way(@folder, release)
-    )
-    @journal.add(:day_opened(today, late.sum(release => release.payment.amount())))
+    charge = @journal.ledger.undelivered.filter(is_late).sum(release => release.payment.amount())
+    @journal.add(:day_opened(today, charge))
   }
 }
 
@@ -231,7 +229,7 @@ fn Office.commit(edit self, decisions: [Event]) {
     @journal.ledger.follows(old @journal.ledger, decisions) and @journal.is_committed()
   }
 
-  // A release with no staged file would be taken for one that has been delivered.
+  // A release with no staged file would be in doubt.
   claim before Journal.commit(synced) {
     last outbox.stage(_, staged) returned _ and staged == synced.ledger.undelivered
   }
@@ -245,27 +243,32 @@ fn Office.deliver(edit self) {
   spec waiting = old @journal.ledger.undelivered
 
   // The outbox is given just the waiting releases, and only once the journal has them on disk.
-  claim before outbox.deliver(_, releases, _) { releases == waiting }
-  claim before outbox.deliver(_, releases, _) {
+  claim before outbox.deliver(_, releases, _, _) { releases == waiting }
+  claim before outbox.deliver(_, releases, _, _) {
     last Journal.commit(synced) returned _ and synced.ledger.undelivered == releases
   }
 
-  // They wait until it has taken them.
+  // They wait until it has taken them, and what shows that is kept until the journal has it.
+  claim before outbox.finish(_, _) {
+    last Journal.commit(synced) returned _ and synced.ledger.undelivered.is_empty()
+  }
+
   claim before Journal.add(_, event) { event is not :delivered or outbox.deliver returned :done }
   claim if succeeds {
     @journal.ledger.undelivered.is_empty() and (waiting.is_empty() or outbox.deliver returned :done)
   }
 
   if @journal.ledger.undelivered.is_empty() { return }
+  var delivery = outbox.begin(@folder, @journal.ledger.undelivered)
 
   // If midnight has passed since these releases, or passes while they're going out, the new day is
   // charged before any more of them go.
   var just_gone: Int? = none
   loop {
-    @update_day(@today(), just_gone)
+    @update_day(@today(), release => delivery.is_waiting(release) or release.number == just_gone)
     @journal.commit()
     ledger = @journal.ledger
-    match outbox.deliver(@folder, ledger.undelivered, () => @today() <= ledger.day) {
+    match outbox.deliver(@folder, ledger.undelivered, edit delivery, () => @today() <= ledger.day) {
       :done => break
       :out_of_time(number) => just_gone = number
     }
@@ -273,4 +276,5 @@ fn Office.deliver(edit self) {
 
   @journal.add(:delivered)
   @journal.commit()
+  outbox.finish(@folder, delivery)
 }

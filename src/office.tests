@@ -30,12 +30,56 @@ fn restarted(take office: Office) -> Office {
   open_office()
 }
 
-test "a restart delivers what's still staged, and not what the outbox's reader has taken" {
-  office = with_two_releases()
-  io.rename("office/staging/000000000001.json", "taken")
-  var next = restarted(office)
+// Delivers the first release, which the reader takes, and stops at the second.
+fn with_first_taken() -> Office {
+  var office = with_two_releases()
+  io.save("office/outbox/000000000002.json", "in the way")
+  expect office.deliver() fails io.Error { reason: :exists, .. }
+  io.remove("office/outbox/000000000002.json")
+  io.rename("office/outbox/000000000001.json", "taken")
+  office
+}
+
+test "a restart delivers what's still waiting, and not what the outbox's reader has taken" {
+  var next = restarted(with_first_taken())
   next.deliver()
   expect io.list_names("office/outbox") == ["000000000002.json"]
+}
+
+fn doubts() -> List<Text> {
+  io.list_names("office/staging").filter(it => it.ends_with(".doubt"))
+}
+
+test "a file that has gone from staging, and never appeared, is in doubt until it's settled" {
+  office = with_two_releases()
+  io.remove("office/staging/000000000001.json")
+  var next = restarted(office)
+  expect next.deliver() fails _
+  expect doubts() == ["000000000001.doubt"] and io.list_names("office/outbox").is_empty()
+  io.rename("office/staging/000000000001.doubt", "office/staging/000000000001.json")
+  next.deliver()
+  expect io.list_names("office/outbox") == ["000000000001.json", "000000000002.json"]
+}
+
+test "if a hidden file has gone out of turn, the mark doesn't show that it appeared" {
+  var office = with_two_releases()
+  io.save("office/outbox/000000000001.json", "in the way")
+  expect office.deliver() fails io.Error { reason: :exists, .. }
+  for name in ["000000000001.json", ".000000000002.json"] { io.remove("office/outbox/{name}") }
+  var next = restarted(office)
+  expect next.deliver() fails _
+  expect doubts() == ["000000000002.doubt"]
+}
+
+test "with no mark, as an older version leaves it, only a file that can't be found is in doubt" {
+  office = with_first_taken()
+  io.remove("office/outbox/.000000000002.batch")
+  var next = restarted(office)
+  expect next.deliver() fails _
+  expect doubts() == ["000000000001.doubt"]
+  io.rename("taken", "office/outbox/000000000001.json")
+  next.deliver()
+  expect io.list_names("office/outbox") == ["000000000001.json", "000000000002.json"]
 }
 
 test "a file that a crash left under both names is delivered once" {

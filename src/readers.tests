@@ -84,7 +84,7 @@ test "the outbox can be taken once a round has finished" {
   })
 }
 
-type Taking = move_it | move_and_replace | remove_it | remove_and_replace
+type Taking = move_it | move_and_replace | remove_it | remove_and_replace | empty_it
 
 // `paid` has each id that the reader has seen. It goes on reading the folders that it has moved.
 data Reader { paid: List<Text> = [], batches: List<Text> = [] }
@@ -104,6 +104,8 @@ fn Reader.take_outbox(edit self, taking: Taking) {
     batch = "batch{@batches.size}"
     move_outbox(batch)
     @batches.push(batch)
+  } else if taking is :empty_it {
+    for name in names_in("outbox") { in_office(office => office.remove("outbox/{name}")) }
   } else {
     in_office(office => office.remove_tree("outbox"))
   }

@@ -16,6 +16,15 @@ fn log_payment(message: LogLine, payment: Payment) {
   ])
 }
 
+// `file` is the one that an operator renames to settle it.
+pub fn log_doubt(payment: Payment, file: Str) {
+  logging.error("in doubt", [
+    ("id", "{payment.id()}"),
+    ("amount", "{payment.amount()}"),
+    ("file", "{file}"),
+  ])
+}
+
 // This may be more than any Money holds.
 fn total_kept(reserves: Reserves) -> LogLine {
   cents = reserves.list().sum(reserve => i128(reserves.kept(reserve).units))
