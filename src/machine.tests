@@ -8,8 +8,9 @@ import server/scenarios {
 }
 import ./outbox { Order }
 
-pub fn instruction(id: Str, amount: Str) -> Text {
-  "\{\"id\":\"{id}\",\"payee\":\"Ann\",\"amount\":{amount}}"
+pub fn instruction(id: Str, amount: Str, reference: Str? = none) -> Text {
+  field = if reference is some(text) { ",\"reference\":\"{text}\"" } else { "" }
+  "\{\"id\":\"{id}\",\"payee\":\"Ann\",\"amount\":{amount}{field}}"
 }
 
 // Drops a payment in a folder of the spool, as a file that's named for its id.
@@ -128,12 +129,14 @@ const old_journal = """
   3737343830393734352031313820815cf161c053e40a0a33343531373939353839203d3134320a
   """
 
-// It also sets the clock to that day.
-pub fn write_old_office() {
-  var journal = codec.from_hex(old_journal.replace("\n", "")) else panic("it's hex")
+pub fn write_old_office() { write_office(old_journal, 2) }
+
+// Makes an office from a journal of 2027-01-07, and sets the clock to that day.
+pub fn write_office(journal_hex: Str, record_count: Int) {
+  var journal = codec.from_hex(journal_hex.replace("\n", "")) else panic("it's hex")
   journal.grow_to(69632, 0)
   write_file("office/journal/journal.0", journal)
   write_file("office/journal/journal.1", "\n{"-".repeat(62)}\n")
-  write_file("office/journal.count", "2\n")
+  write_file("office/journal.count", "{record_count}\n")
   move_clock(day * -53)
 }
