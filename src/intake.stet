@@ -64,13 +64,24 @@ pub spec fn Batch.is_new_to(self, ledger: Ledger) -> Bool {
     and every name, _ in @rejections { not ledger.rejected.has(name) }
 }
 
-// A payment that's held, released, canceled or newly arrived has just this instruction.
+// The two ask the bank for the same thing, however they're written.
+spec fn asks_the_same(known: Instruction?, sent: Instruction) -> Bool {
+  known is some(first)
+    and (first.id, first.payee, first.amount) == (sent.id, sent.payee, sent.amount)
+    and (first.reference else "") == (sent.reference else "")
+}
+
+spec fn was_canceled(instruction: Instruction, ledger: Ledger) -> Bool {
+  any canceled, _ in ledger.canceled { asks_the_same(canceled, instruction) }
+}
+
+// A payment that's held, released, canceled or newly arrived asks for the same as this instruction.
 spec fn Batch.knows(self, instruction: Instruction, ledger: Ledger) -> Bool {
   id = instruction.id
-  ledger.held.get(id)?.instruction == instruction
-    or ledger.released.get(id)?.payment.instruction == instruction
-    or ledger.canceled.has(instruction)
-    or (ledger.is_new(id) and @arrivals.get(id)?.instruction == instruction)
+  asks_the_same(ledger.held.get(id)?.instruction, instruction)
+    or asks_the_same(ledger.released.get(id)?.payment.instruction, instruction)
+    or was_canceled(instruction, ledger)
+    or (ledger.is_new(id) and asks_the_same(@arrivals.get(id)?.instruction, instruction))
 }
 
 fn Batch.reject(edit self, file: File, reason: Str) {
@@ -79,7 +90,8 @@ fn Batch.reject(edit self, file: File, reason: Str) {
 
 fn Batch.add(edit self, ledger: Ledger, file: File, instruction: Instruction) {
   spec id = instruction.id
-  spec is_free = ledger.admits(instruction) and not (old @arrivals).has(id)
+  spec is_free =
+    ledger.is_new(id) and not was_canceled(instruction, ledger) and not (old @arrivals).has(id)
 
   // The file is a new payment, a repeat or a rejection, and only one of those.
   claim if file.priority is some(priority) and is_free {
@@ -120,6 +132,11 @@ fn read_file(office: io.Folder, file: File) -> Contents {
 
 pub fn read_batch(office: io.Folder, files: [File], ledger: Ledger) -> Batch {
   claim if succeeds { result.is_new_to(ledger) }
+
+  // Nothing that an operator has canceled comes back as a new payment.
+  claim if succeeds {
+    every _, payment in result.arrivals { not was_canceled(payment.instruction, ledger) }
+  }
 
   // No file is passed over, since `clear` is going to remove it.
   claim if succeeds {

@@ -33,6 +33,8 @@ table Flaw  | amount: Str {
   odd_field | `10,"currency":"EUR"`
 }
 
+type Reference = left_out | empty | may
+
 // A crash comes some syncs after the round begins one of these, so that the short ones get their
 // share.
 type Phase = starting | picking_up | staging | delivering
@@ -44,6 +46,7 @@ type Step =
   | arrive_malformed(Priority, Flaw)
   | send_again(Earlier, Priority)
   | reuse_id(Earlier, Priority, Tens)
+  | change_reference(Earlier, Priority, Reference)
   | run_round
   | crash(Phase, Syncs, cuts_power: Bool)
   | next_day
@@ -57,9 +60,18 @@ type Step =
 
 type Steps = List<Step> where it.size <= 40
 
-// `tens` is none if the contents are malformed.
-data File { name: Text, priority: Int?, id: Text, tens: Int?, contents: Text }
-data Payment { id: Text, priority: Int, tens: Int }
+// `tens` is none if the contents are malformed. A reference that's left out or empty is no
+// reference.
+data File {
+  name: Text,
+  priority: Int?,
+  id: Text,
+  tens: Int?,
+  has_reference: Bool = false,
+  contents: Text,
+}
+
+data Payment { id: Text, priority: Int, tens: Int, has_reference: Bool }
 data Release { payment: Payment, day: Int }
 
 // `spool` and `waiting` are in order of arrival. `day` counts from 0.
@@ -80,11 +92,12 @@ data Model {
 
 fn Model.pick_up(edit self, file: File) {
   (some(priority), some(tens)) = (file.priority, file.tens) else return @rejected.push(file)
-  if @canceled.any(payment => payment.id == file.id and payment.tens == tens) { return }
+  sent = Payment { id: file.id, priority, tens, has_reference: file.has_reference }
+  if @canceled.any(payment => Payment { ..payment, priority } == sent) { return }
   known = @waiting + @released.map(release => release.payment)
   match known.first_where(payment => payment.id == file.id) {
-    none => @waiting.push(Payment { id: file.id, priority, tens })
-    some(first) => if first.tens != tens { @rejected.push(file) }
+    none => @waiting.push(sent)
+    some(first) => if Payment { ..first, priority } != sent { @rejected.push(file) }
   }
 }
 
@@ -201,6 +214,17 @@ fn file_for(step: Step, name: Str, sent: [File]) -> File? {
     :send_again(back, priority) => File { ..try earlier_file(sent, back), name, priority }
     :reuse_id(back, priority, tens) => {
       valid_file(name, priority, (try earlier_file(sent, back)).id, tens)
+    }
+    :change_reference(back, priority, reference) => {
+      earlier = try earlier_file(sent, back)
+      written: Str? = match reference {
+        :left_out => none
+        :empty => ""
+        :may => "May"
+      }
+
+      contents = instruction(earlier.id, "{try earlier.tens}0", written)
+      File { ..earlier, name, priority, has_reference: reference is :may, contents }
     }
     :run_round | :crash(_, _, _) | :next_day | :change_cap(_) | :change_daily_cap(_) => none
     :next_hour | :change_reserve(_, _) | :change_daily_reserve(_, _) => none
