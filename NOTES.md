@@ -1,13 +1,9 @@
 # Notes
 
 ## Open questions about the spec
-- **Should a canceled instruction be paid if it's sent again unchanged?** For now it isn't, from any
-  folder: it's a repeat, and stays canceled. Senders are told that it's safe to send a file again,
-  and a hold that was settled some other way would be paid twice. So to move a hold to another
-  priority, or to make up for a wrong cancel, the sender has to change something, such as the
-  reference.
-
-The owner has settled the earlier ones:
+None. The owner has settled these:
+- **An unchanged resend of a canceled instruction stays canceled,** from any folder. So to move a
+  hold to another priority, or to make up for a wrong cancel, the sender has to change something.
 - **A file gets its state when a round picks it up.** That same round releases, holds or rejects it.
   Only a file that a sender is writing again has to wait, since it isn't an instruction yet.
 - **The `id` inside a file tells payments apart,** and not the file's name.
@@ -42,6 +38,8 @@ The owner has settled the earlier ones:
 - A file that repeats an earlier payment's instruction is logged and removed. The payment keeps its
   state, even if that's canceled, and its priority and its place. A file with the id of a held or
   released payment and any other difference is rejected.
+- In telling a repeat, an empty reference is the same as none. The outbox gives it as it was first
+  sent. What an older version took for a correction stays held or released, as it was recorded.
 - A cancel frees its id for a different instruction, which is a new arrival. That may have been sent
   before the cancel, if no round had picked it up. One that was rejected has to be sent again.
 - A rejected file doesn't use up its id, so it can be corrected and sent again.

@@ -44,7 +44,8 @@ canceled. It has to read the journal, so run it as the office's own user.
 
 The sender may then send a corrected instruction under the same id, which is a new arrival. **It has
 to differ** in its payee, amount or reference. An unchanged one is a repeat, from any folder, and
-stays canceled.
+stays canceled. An empty reference is the same as none. An older version told those apart, so if
+`status --all` has a hold that it took for a correction in that way, cancel that too.
 
 If cancels.json is damaged, nothing is released. Stop `watch`, remove the file, cancel again each
 hold that was canceled since the last round, and only then start it.
@@ -162,6 +163,8 @@ by *events*, such as a release or a new day, and those are what the journal keep
 
 Of a round, given the files that it reads, and what they were read to say:
 - Each of those files is a new payment, a repeat of a known one, or rejected. None is passed over.
+- None is a new payment if it has a canceled one's id, payee, amount and reference, where an empty
+  reference is the same as none.
 - Every hold and every new payment gets one turn, by priority and then by the order of arrival that
   it was given.
 - A payment is held exactly if it's more than the room that the earlier turns left open to it. Once

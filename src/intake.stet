@@ -108,11 +108,13 @@ fn Batch.add(edit self, ledger: Ledger, file: File, instruction: Instruction) {
 
   priority = file.priority else return @reject(file, "it isn't in a priority's folder")
 
-  // This is no correction. It may even be the hold's own file, which a crash left in intake/.
-  if ledger.canceled.has(instruction) { return @repeats.push(instruction.id) }
+  // This is no correction. It may even be the hold's own file, which a crash left in intake/. The
+  // ledger itself tells spellings apart, since an older journal may have paid one as a correction.
+  spellings = instruction.spellings()
+  if spellings.any(each => ledger.canceled.has(each)) { return @repeats.push(instruction.id) }
   match ledger.find(instruction.id) else @arrivals.get(instruction.id)?.instruction {
     none => @arrivals[instruction.id] = Payment { instruction, priority, arrival: file.arrival }
-    some(earlier) if earlier == instruction => @repeats.push(instruction.id)
+    some(earlier) if spellings.has(earlier) => @repeats.push(instruction.id)
     some(_) => @reject(file, "another payment has its id")
   }
 }

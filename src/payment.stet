@@ -12,6 +12,12 @@ pub data Instruction { id: Name, payee: Name, amount: Amount, reference: Text? =
 pub Instruction is Json
 pub Instruction is Bytes
 
+// The ways to write this same instruction. An empty reference is the same as none.
+pub fn Instruction.spellings(self) -> List<Instruction> {
+  if @reference is some(text) and not text.is_empty() { return [self] }
+  [Instruction { ..self, reference: none }, Instruction { ..self, reference: "" }]
+}
+
 // A lower priority goes first, and so does a lower arrival number.
 pub data Payment { instruction: Instruction, priority: Int, arrival: Int }
 
