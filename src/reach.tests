@@ -1,0 +1,40 @@
+// Senders' folders that go out of reach while a round is picking up their files.
+import file_details
+import server/scenarios { main_host, start_command, wait }
+import ./machine { kill_round_at, names_in, paid, round, send, status }
+import ./main
+
+with scenarios
+
+// The spool has a in a sender's own folder, and then b.
+fn with_spool(scene: fn()) {
+  scenarios.run(main.main, autostart: false, () => {
+    _ = round("10")
+    send("1/north", "a", "1")
+    send("2", "b", "1")
+    scene()
+  })
+}
+
+fn chmod(folder: Str, mode: u16) {
+  main_host().run_function(() => {
+    spool: Path = "office/spool"
+    path = spool.inside(folder) else panic("it's below the spool")
+    file_details.chmod(path, mode) catch e { panic("{e}") }
+  })
+}
+
+test "after a crash, a folder that can't be listed is logged and left, and the round goes on" {
+  with_spool(() => {
+    _ = kill_round_at(each(1..=150), "10")
+    if not (names_in("spool/1/north").is_empty() and names_in("spool/2") == ["b"]) { return }
+    chmod("1/north", 0o311)
+
+    command = each("round", "watch")
+    process = start_command("{command} office --cap 10")
+    wait(10s)
+    expect paid() == "a b" and status().contains("room 8.00")
+    expect process.exit_code() == if command == "round" { some(1) } else { none }
+    expect process.stderr().lines().count(line => line.contains("spool/1/north")) == 1
+  })
+}
