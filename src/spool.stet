@@ -136,6 +136,22 @@ fn make_move(office: io.Folder, move: Move) {
   }
 }
 
+// Upstream may have removed or replaced a folder since the plan was made.
+fn sync_folders(office: io.Folder, folders: [Text]) {
+  office.sync_all(folders.filter(folder => office.stat(folder)?.kind == :folder))
+}
+
+// A folder that's out of reach can't be synced, and the next search reports it. A power failure may
+// then bring its file back, but only as a repeat.
+fn sync_reachable(office: io.Folder, folders: [Text]) {
+  sync_folders(office, folders) catch e {
+    fail_unless_out_of_reach(e)
+    for folder in folders {
+      sync_folders(office, [folder]) catch problem { fail_unless_out_of_reach(problem) }
+    }
+  }
+}
+
 fn carry_out(office: io.Folder, plan: Plan, edit leftovers: Leftovers) {
   var emptied = Set<Text>()
   for move in plan.moves {
@@ -147,10 +163,9 @@ fn carry_out(office: io.Folder, plan: Plan, edit leftovers: Leftovers) {
     emptied.add(move.source.cut_last('/').0)
   }
 
-  // The new names are synced first, so that no file can be left with neither. Upstream may have
-  // removed or replaced a folder since the plan was made.
+  // The new names are synced first, so that no file can be left with neither.
   office.sync("intake")
-  office.sync_all(emptied.keys().filter(folder => office.stat(folder)?.kind == :folder))
+  sync_reachable(office, emptied.keys())
   office.remove(plan_path)
 }
 
