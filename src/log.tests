@@ -1,6 +1,7 @@
 // What the log says of a round that was killed.
-import server/scenarios
-import ./machine { kill_round_at, paid, round, send, status }
+import sim
+import server/scenarios { kill, start_command }
+import ./machine { cancel, collect_orders, kill_round_at, paid, round, send, status }
 import ./main
 
 with scenarios
@@ -24,5 +25,48 @@ test "a restart logs the release that it finishes, and doesn't call its file a r
       info: round day="2027-03-01" released=0 held=0 cap=1000.00 room=300.00
 
       """
+  })
+}
+
+// The ids in the lines that begin with `start`.
+fn ids_logged(log: Str, start: Str) -> List<Text> {
+  log.lines()
+    .filter(line => line.starts_with("info: {start}"))
+    .map(line => { "{line.split('"').get(1) else panic("it has an id")}" })
+}
+
+test "wherever rounds are killed, each logs all that it sends, and only a resend is called one" {
+  set_time_limit(120s)
+  with_tool(() => {
+    send("1", "resent", "10")
+    send("1", "old-hold", "150")
+    _ = round()
+    _ = collect_orders()
+    for (id, amount) in [("new", "20"), ("resent", "10"), ("hold", "900"), ("unwanted", "800")] {
+      send("1", id, amount)
+    }
+
+    var resends = Set<Text>(), bank = List<Text>()
+    first = each(1..=400)
+    for at, operation in [first, each(100, 1000), 1000] {
+      process = start_command("round office --cap 200")
+      (_, killed) =
+        sim.pause_at_file_operation(operation, 1m, () => process.wait_for_exit(1m), _ => kill())
+      if operation >= 400 { expect killed is none }  // So no operation was left out.
+      log = process.stderr()
+      resends.extend(ids_logged(log, "sent again"))
+      sent = collect_orders()
+      for order in sent {
+        fields = "id=\"{order.id}\" amount={order.amount}"
+        expect log.count("released {fields}") + log.count("an earlier round {fields}") == 1
+      }
+
+      // A release that had appeared already isn't logged again.
+      expect not ids_logged(log, "released").any(id => bank.has(id))
+      bank += sent.map(order => order.id)
+      if at == 0 and status().contains("unwanted") { cancel("unwanted") }
+    }
+
+    expect bank == ["old-hold", "new"] and resends.keys() == ["resent"]
   })
 }
