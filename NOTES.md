@@ -33,11 +33,14 @@ None. The owner has settled these:
     appears at most once.
 11. A release that never appeared is never passed over in silence. Where the program can't tell
     whether one did, it never guesses.
+12. Every payment that reaches the outbox is in the log, even across a kill.
 
 ## Other rules
 - A file that repeats an earlier payment's instruction is logged and removed. The payment keeps its
   state, even if that's canceled, and its priority and its place. A file with the id of a held or
   released payment and any other difference is rejected.
+- A payment's own file, which a crash left in intake/, isn't a repeat, and is removed with no line in
+  the log. A round's `released=` counts just the releases that it made itself.
 - In telling a repeat, an empty reference is the same as none. The outbox gives it as it was first
   sent. What an older version took for a correction stays held or released, as it was recorded.
 - A cancel frees its id for a different instruction, which is a new arrival. That may have been sent

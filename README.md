@@ -18,7 +18,8 @@ held until it does, and those behind it still go. It runs on Linux.
 `watch` runs a round when it starts, 5 seconds after a file arrives (`--gather`), when the cap or a
 reserve is changed, at a reserve's time, and at local midnight. Each round is logged to standard
 error. If the disk fails, it exits with 1, so run it under a supervisor. The next start carries on
-from where it stopped.
+from where it stopped, and logs each release that it has yet to deliver as `released by an earlier
+round`. The log may then have a payment more than once, though it's only paid once.
 
 ## Reserves
 A reserve keeps room back for one priority, so that less urgent payments can't use it all first.
@@ -162,7 +163,8 @@ by *events*, such as a release or a new day, and those are what the journal keep
   stays queued until its delivery is recorded.
 
 Of a round, given the files that it reads, and what they were read to say:
-- Each of those files is a new payment, a repeat of a known one, or rejected. None is passed over.
+- Each of those files is a new payment, says what a known one does, or is rejected. None is passed
+  over.
 - None is a new payment if it has a canceled one's id, payee, amount and reference, where an empty
   reference is the same as none.
 - Every hold and every new payment gets one turn, by priority and then by the order of arrival that

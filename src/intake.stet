@@ -108,8 +108,7 @@ fn Batch.add(edit self, ledger: Ledger, file: File, instruction: Instruction) {
 
   priority = file.priority else return @reject(file, "it isn't in a priority's folder")
 
-  // This is no correction. It may even be the hold's own file, which a crash left in intake/. The
-  // ledger itself tells spellings apart, since an older journal may have paid one as a correction.
+  // The ledger tells spellings apart, since an older journal may have paid one as a correction.
   spellings = instruction.spellings()
   if spellings.any(each => ledger.canceled.has(each)) { return @repeats.push(instruction.id) }
   match ledger.find(instruction.id) else @arrivals.get(instruction.id)?.instruction {
@@ -132,6 +131,15 @@ fn read_file(office: io.Folder, file: File) -> Contents {
   read_instruction(office, "intake/{file.name}")
 }
 
+// Whether a payment came from this very file, which a crash left in intake/. One that's sent again
+// has a later number.
+fn is_journaled(file: File, instruction: Instruction, ledger: Ledger) -> Bool {
+  id = instruction.id
+  known =
+    ledger.canceled.get(instruction) else ledger.held.get(id) else ledger.released.get(id)?.payment
+  known is some(payment) and payment.instruction == instruction and payment.arrival == file.arrival
+}
+
 pub fn read_batch(office: io.Folder, files: [File], ledger: Ledger) -> Batch {
   claim if succeeds { result.is_new_to(ledger) }
 
@@ -151,7 +159,9 @@ pub fn read_batch(office: io.Folder, files: [File], ledger: Ledger) -> Batch {
 
     if ledger.rejected.has(file.name) { continue }  // A crash came before it was cleared away.
     match read_file(office, file) {
-      :valid(instruction) => batch.add(ledger, file, instruction)
+      :valid(instruction) => if not is_journaled(file, instruction, ledger) {
+        batch.add(ledger, file, instruction)
+      }
       :malformed(reason) => batch.reject(file, reason)
     }
   }

@@ -38,9 +38,11 @@ test "the same goes for an id that's held or released already" {
 test "a canceled id is free for a correction, and the canceled instruction is still a repeat" {
   var ledger = Ledger.new()
   expect ledger.apply(:held(payment_of("a", 10))) and ledger.apply(:canceled(payment_of("a", 10)))
-  office = office_with([("1-1-x", ten), ("2-3-y", eleven), ("3-2-z", ten)])
+
+  // The first is the hold's own file, which wasn't sent again.
+  office = office_with([("1-1-w", ten), ("2-1-x", ten), ("3-3-y", eleven), ("4-2-z", ten)])
   batch = read_batch(office, list(office), ledger)
-  expect batch.arrivals.values() == [payment_of("a", 11, priority: 3, arrival: 2)]
+  expect batch.arrivals.values() == [payment_of("a", 11, priority: 3, arrival: 3)]
   expect batch.repeats == ["a", "a"] and batch.rejections.is_empty()
 }
 

@@ -89,7 +89,7 @@ pub fn Office.run_round(edit self, seen: Arrivals = Arrivals.new()) -> spool.Lef
 
   claim before cancel_request.remove(_) { Office.decide returned _ }
 
-  @deliver()  // An earlier run may have been cut short.
+  @deliver(is_resumed: true)  // An earlier run may have been cut short.
 
   var leftovers = spool.pick_up(@folder, @journal.ledger.last_arrival, seen)
   files = spool.finished_files(@folder, edit leftovers)
@@ -239,7 +239,7 @@ fn Office.commit(edit self, decisions: [Event]) {
   @journal.commit()
 }
 
-fn Office.deliver(edit self) {
+fn Office.deliver(edit self, is_resumed: Bool = false) {
   spec waiting = old @journal.ledger.undelivered
 
   // The outbox is given just the waiting releases, and only once the journal has them on disk.
@@ -260,6 +260,9 @@ fn Office.deliver(edit self) {
 
   if @journal.ledger.undelivered.is_empty() { return }
   var delivery = outbox.begin(@folder, @journal.ledger.undelivered)
+  if is_resumed {
+    report.log_resumed(@journal.ledger.undelivered.filter(release => delivery.is_waiting(release)))
+  }
 
   // If midnight has passed since these releases, or passes while they're going out, the new day is
   // charged before any more of them go.

@@ -4,7 +4,7 @@ import system
 import unicode
 import ./cap_request { Request }
 import ./intake { Batch }
-import ./ledger { Event, Ledger }
+import ./ledger { Event, Ledger, Release }
 import ./payment { Payment }
 import ./reserve { Reserve, Reserves }
 
@@ -14,6 +14,11 @@ fn log_payment(message: LogLine, payment: Payment) {
     ("amount", "{payment.amount()}"),
     ("priority", "{payment.priority}"),
   ])
+}
+
+// The round that made these was cut short, perhaps before it had logged them.
+pub fn log_resumed(releases: [Release]) {
+  for release in releases { log_payment("released by an earlier round", release.payment) }
 }
 
 // `file` is the one that an operator renames to settle it.
