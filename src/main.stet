@@ -20,6 +20,7 @@ import ./watcher
 
 // These are only called where office.stet has claims about them.
 claim never uses outbox.deliver except [Office.deliver]
+claim never uses outbox.finish except [Office.deliver]
 claim never uses intake.clear except [Office.run_round]
 claim never uses cancel_request.remove except [Office.run_round]
 claim never uses cap_request.remove except [Office.decide]
