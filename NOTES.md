@@ -1,7 +1,13 @@
 # Notes
 
 ## Open questions about the spec
-None. The owner has settled these:
+- **Should an older version's unfinished delivery be taken on trust?** For now it isn't. If that
+  version was killed while delivering, and the reader has since taken some of the round's files, the
+  office looks just as if the outbox had been replaced. So those releases are in doubt.
+- **Should a hold go if an older version took it for a correction, only because of an empty
+  reference?** For now it does, since an office keeps all that it has recorded. It can be canceled.
+
+The owner has settled the earlier ones:
 - **An unchanged resend of a canceled instruction stays canceled,** from any folder. So to move a
   hold to another priority, or to make up for a wrong cancel, the sender has to change something.
 - **A file gets its state when a round picks it up.** That same round releases, holds or rejects it.
@@ -39,10 +45,10 @@ None. The owner has settled these:
 - A file that repeats an earlier payment's instruction is logged and removed. The payment keeps its
   state, even if that's canceled, and its priority and its place. A file with the id of a held or
   released payment and any other difference is rejected.
-- A payment's own file, which a crash left in intake/, isn't a repeat, and is removed with no line in
-  the log. A round's `released=` counts just the releases that it made itself.
+- A payment's own file, which a crash left in intake/, isn't a repeat, and is removed with no line
+  in the log. A round's `released=` counts just the releases that it made itself.
 - In telling a repeat, an empty reference is the same as none. The outbox gives it as it was first
-  sent. What an older version took for a correction stays held or released, as it was recorded.
+  sent.
 - A cancel frees its id for a different instruction, which is a new arrival. That may have been sent
   before the cancel, if no round had picked it up. One that was rejected has to be sent again.
 - A rejected file doesn't use up its id, so it can be corrected and sent again.

@@ -106,8 +106,9 @@ Stop the supervisor, find out whether the reader got each one, and rename its fi
     mv 000000000001.doubt 000000000001.json    # it didn't, so the next round sends it
 
 In a folder that was moved, one that never appeared is still there under a dot name, such as
-.000000000001.json. If the folder was removed, only the reader or the bank can say. Afterward,
-delete the old folder's dot names. Don't pay them, or put the folder back.
+.000000000001.json. If the folder was removed, only the reader or the bank can say. Don't pay
+a dot name, or put the folder back. Once a later round has succeeded, delete any dot names that a
+crash left in a moved folder.
 
 An older version leaves no mark. So if it was killed while delivering, each of that round's files
 that the reader has taken since is in doubt. To avoid that, let it finish a round before upgrading.
