@@ -67,6 +67,7 @@ fn mark_name(last: Release) -> Text { ".{stem(last)}.batch" }
 fn staged_path(release: Release) -> Text { "staging/{file_name(release)}" }
 fn sent_path(release: Release) -> Text { "staging/{stem(release)}.sent" }
 fn doubt_path(release: Release) -> Text { "staging/{stem(release)}.doubt" }
+fn draft_path(release: Release) -> Text { "staging/{stem(release)}.draft" }
 
 // Other names that begin with a dot may be the reader's own.
 fn hidden_number(name: Str, suffix: Str) -> Int? {
@@ -124,6 +125,17 @@ fn save_all(office: io.Folder, releases: [Release], path_of: fn(Release) -> Text
 // Returns once the releases' files are on disk in staging/.
 pub fn stage(office: io.Folder, releases: [Release]) { save_all(office, releases, staged_path) }
 
+// Once the journal has a release, a restart trusts its files. So they get their names only when
+// they're on disk.
+fn save_whole(office: io.Folder, releases: [Release], path_of: fn(Release) -> Text) {
+  save_all(office, releases, draft_path)
+  for release in releases {
+    office.rename(draft_path(release), path_of(release), durable: false)
+  }
+
+  office.sync("staging")
+}
+
 // `outbox` stays open, so that a delivery ends in the folder that it began in, even if that's
 // moved. `waiting` has the numbers of the releases that have yet to appear.
 pub type Delivery { outbox: io.Folder, mark: Text, waiting: Set<Int> }
@@ -156,7 +168,7 @@ pub fn begin(office: io.Folder, releases: [Release]) -> Delivery {
 
   outbox.remove(mark)  // Otherwise settling one doubt could clear the rest.
   for release in gone { report.log_doubt(release.payment, doubt_path(release)) }
-  save_all(office, gone, doubt_path)
+  save_whole(office, gone, doubt_path)
   fail error.other(
     "can't tell whether the releases in doubt reached the outbox, so settle them as README.md says"
   )
@@ -220,8 +232,8 @@ fn Delivery.start_again(edit self, office: io.Folder, releases: [Release]) {
   waiting = releases.filter(release => @is_waiting(release))
   for release in waiting { @outbox.remove(hidden_name(release), durable: false) }
   @outbox.sync()
-  save_all(office, releases.filter(release => not @is_waiting(release)), sent_path)
-  stage(office, waiting)
+  save_whole(office, releases.filter(release => not @is_waiting(release)), sent_path)
+  save_whole(office, waiting, staged_path)
   @outbox = open_outbox(office)
 }
 

@@ -107,6 +107,9 @@ fn Reader.take_outbox(edit self, taking: Taking) {
   } else if taking is :empty_it {
     for name in names_in("outbox") { in_office(office => office.remove("outbox/{name}")) }
   } else {
+    // Otherwise the fake disk can undo a move into it at any later power cut, even once staging/
+    // has been synced without that file, which a real disk can't.
+    in_office(office => office.sync("outbox"))
     in_office(office => office.remove_tree("outbox"))
   }
 
@@ -185,10 +188,7 @@ fn Reader.suffer(edit self, mishap: Mishap) {
   if exit_code == 1 { @settle(process.stderr()) }
 }
 
-test "through any kills and takings, each release appears once, if need be by settling it" (
-  mishaps: Mishaps,
-) {
-  set_time_limit(120s)
+fn check_mishaps(mishaps: [Mishap]) {
   with_tool(() => {
     send_three()
     var reader = Reader {}
@@ -204,4 +204,65 @@ test "through any kills and takings, each release appears once, if need be by se
     expect reader.paid.sorted() == ["a", "b", "c"]
     expect names_in("outbox").is_empty() and names_in("staging").is_empty()
   })
+}
+
+test "through any kills and takings, each release appears once, if need be by settling it" (
+  mishaps: Mishaps,
+) {
+  set_time_limit(120s)
+  check_mishaps(mishaps)
+}
+
+test "a file that's staged again is whole when it appears, even after a kill and a power cut" {
+  check_mishaps([
+    Mishap { at: 0, during: none, kill_after: 0, cuts_power: false, afterward: none },
+    Mishap {
+      at: 0,
+      during: :remove_and_replace,
+      kill_after: 4,
+      cuts_power: false,
+      afterward: none,
+    },
+    Mishap { at: 3, during: none, kill_after: 0, cuts_power: true, afterward: none },
+  ])
+}
+
+test "whatever fails while releases are found to be in doubt, they can be settled" {
+  set_time_limit(120s)
+  with_tool(() => {
+    send_three()
+    var reader = Reader {}
+    reader.suffer(Mishap {
+      at: 3,
+      during: none,
+      kill_after: 0,
+      cuts_power: false,
+      afterward: :remove_it,
+    })
+
+    _ = simulate(() => run_command("round office --cap 100"))
+    result = run_command("round office --cap 100")
+    expect result.exit_code == 1
+    reader.settle(result.stderr)
+    _ = simulate(() => run_command("round office --cap 100"))
+    reader.read()
+    power_loss()
+    _ = round()
+    reader.read()
+    expect reader.paid == ["a", "b", "c"]
+  })
+}
+
+test "a release that's settled as never sent appears once, even after a kill and a power cut" {
+  check_mishaps([
+    Mishap {
+      at: 0,
+      during: none,
+      kill_after: 1,
+      cuts_power: false,
+      afterward: :remove_and_replace,
+    },
+    Mishap { at: 0, during: none, kill_after: 0, cuts_power: false, afterward: none },
+    Mishap { at: 2, during: none, kill_after: 1, cuts_power: true, afterward: none },
+  ])
 }
