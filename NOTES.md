@@ -1,31 +1,13 @@
 # Notes
 
-## Open questions about the spec
-- **Should an older version's unfinished delivery be taken on trust?** For now it isn't. If that
-  version was killed while delivering, and the reader has since taken some of the round's files, the
-  office looks just as if the outbox had been replaced. So those releases are in doubt.
-- **Should a hold go if an older version took it for a correction, only because of an empty
-  reference?** For now it does, since an office keeps all that it has recorded. It can be canceled.
-
-The owner has settled the earlier ones:
-- **An unchanged resend of a canceled instruction stays canceled,** from any folder. So to move a
-  hold to another priority, or to make up for a wrong cancel, the sender has to change something.
-- **A file gets its state when a round picks it up.** That same round releases, holds or rejects it.
-  Only a file that a sender is writing again has to wait, since it isn't an instruction yet.
-- **The `id` inside a file tells payments apart,** and not the file's name.
-- **A release is made once it's journaled.** If a crash or a slow round keeps it from the outbox
-  until after midnight, it stays its own day's, and takes up the new day's room too. A file that may
-  have appeared on either side of midnight is charged to both days, unless the program also crashes
-  before it has journaled that charge.
-- **Late releases all go,** even past the new day's cap or its reserves.
-
 ## Rules that must always hold
 1. A day's releases never pass that day's cap, as it stood at each release. A release is made when
    it's journaled, and belongs to that day even if it reaches the outbox on a later one.
 2. Nobody is paid twice, whatever crashes and however often we restart.
 3. A payment is held only if it's more than the room that was open to it when its turn came. That's
    the day's room, less all that's kept for more urgent priorities.
-4. No payment is forgotten: each is released, held, canceled or rejected, and only one of those.
+4. No payment is forgotten: from the round that picks it up, each is released, held, canceled or
+   rejected, and only one of those.
 5. Payments take their turns by priority, and then by arrival, so yesterday's holds go ahead of
    today's arrivals of the same priority.
 6. A payment reaches the outbox only after the journal has its release on disk.
@@ -42,6 +24,7 @@ The owner has settled the earlier ones:
 12. Every payment that reaches the outbox is in the log, even across a kill.
 
 ## Other rules
+- The `id` inside a file tells payments apart, and not the file's name.
 - A file that repeats an earlier payment's instruction is logged and removed. The payment keeps its
   state, even if that's canceled, and its priority and its place. A file with the id of a held or
   released payment and any other difference is rejected.
@@ -66,6 +49,7 @@ The owner has settled the earlier ones:
   again every minute, and `round` exits with 1. Once it's picked up, it goes by its change time.
 - The day is the date in the time zone of `watch` or `round`. If the clock goes back, or had jumped
   ahead, the latest day seen goes on until the clock passes it. `cap` can give it more room.
+- A file that may have appeared on either side of midnight is charged to both days.
 - Unused room doesn't carry over. A payment that's larger than the cap is held until a cap fits it.
 - `cap` works whether or not `watch` is running. Once it returns, no release is made under the
   earlier cap. If no round runs for the rest of that day, the change lapses.
