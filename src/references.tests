@@ -29,6 +29,20 @@ test "a payment that comes again with an empty reference, or without its empty o
   })
 }
 
+test "a space is a reference" {
+  with_tool(() => {
+    send("1", "rent", "700")
+    send("2", "van", "400")
+    _ = round("1000")
+    cancel("van")
+    send_file("2/van", instruction("van", "400", " "))
+    send_file("1/rent", instruction("rent", "700", " "))
+    log = round("2000")
+    expect log.contains(`-1-rent" reason="another payment has its id"`)
+    expect log.ends_with("room=900.00\n") and paid() == "rent van" and orders()[1].reference == " "
+  })
+}
+
 // The program wrote this when it still told the two apart. It had released rent, canceled van, and
 // then released van with an empty reference, under a cap of 2000.
 const old_journal = """

@@ -1,9 +1,10 @@
 // The watch command, on a simulated machine that starts at 09:00 UTC.
 import file_details
+import io
 import server/scenarios {
   HostProcess, checkpoint, main_host, move_clock, run_command, start_command, wait, write_file,
 }
-import ./machine { instruction, names_in, paid, send, send_file, set_cap }
+import ./machine { instruction, names_in, paid, round, send, send_file, set_cap }
 import ./main
 
 with scenarios
@@ -104,5 +105,24 @@ test "midnight's round starts at once, and not at the next look at the clock" {
     expect paid() == "a"
     wait(2s)
     expect paid() == "a b"
+  })
+}
+
+test "a watch stops if its office is moved, and a round carries on under the new name" {
+  scenarios.run(main.main, autostart: false, () => {
+    send("1", "rent", "700")
+    send("2", "van", "400")
+    _ = round("1000")
+    watcher = start_command("watch office --cap 1000")
+    wait(1s)
+    main_host().run_function(() => io.rename("office", "moved") catch e { panic("{e}") })
+    expect watcher.wait_for_exit(1m) == 1
+    expect watcher.stderr().contains("the office's folder was moved or removed")
+    expect not main_host().run_function(() => io.exists("office") catch e { panic("{e}") })
+
+    result = run_command("round moved --cap 1100")
+    expect result.exit_code == 0 and result.stderr.ends_with("room=0.00\n")
+    expect scenarios.read_file("moved/outbox/000000000002.json") is some(order)
+      and order.contains(`"id":"van"`)
   })
 }
