@@ -6,25 +6,22 @@ import printf
 import sockets
 import system
 import zone
-import ./cancel_request
-import ./cap_request
 import ./intake
 import ./journal
 import ./ledger { Cap, Ledger }
 import ./office { Office }
 import ./outbox
 import ./report
+import ./requests
 import ./reserve { Reserve }
-import ./reserve_request
 import ./watcher
 
 // These are only called where office.stet has claims about them.
 claim never uses outbox.deliver except [Office.deliver]
 claim never uses outbox.finish except [Office.deliver]
 claim never uses intake.clear except [Office.run_round]
-claim never uses cancel_request.remove except [Office.run_round]
-claim never uses cap_request.remove except [Office.decide]
-claim never uses reserve_request.remove except [Office.decide]
+claim never uses requests.remove_cancels except [Office.run_round]
+claim never uses requests.remove_changes except [Office.decide]
 
 // The ledger only changes by an event that's read from the journal, or queued for its next write.
 claim never uses Ledger.apply except [journal.Journal.add, journal.replay]
@@ -97,33 +94,27 @@ fn open_for_change(top: Path) -> io.Folder {
 }
 
 fn change_cap(top: Path, cap: Cap) {
-  cap_request.save(open_for_change(top), cap)
+  requests.save_change(open_for_change(top), :cap(cap))
   Console.print("the cap is {cap} for the rest of the day")
 }
 
 fn change_reserve(top: Path, change: Reserve) {
-  reserve_request.save(open_for_change(top), change)
+  requests.save_change(open_for_change(top), :reserve(change))
   span = if change.until is some(until) { "until {until}" } else { "for the rest of the day" }
   Console.print("the reserve for priority {change.priority} is {change.amount} {span}")
 }
 
 fn cancel(top: Path, id: Str) {
   // An argument comes escaped, as a file's name does.
-  hold = cancel_request.add(open_for_change(top), top, system.raw_name_bytes(id))
+  hold = requests.save_cancel(open_for_change(top), top, system.raw_name_bytes(id))
     else fail error.other("nothing is held under the id {id}")
   line = "canceled {hold.id()}, {hold.amount()} to {hold.instruction.payee}"
   Console.print(printf.replace_control_chars(line))
 }
 
 fn print_status(top: Path, shows_all: Bool) {
-  // In this order, a request that a round takes up meanwhile is seen in one place or the other.
-  folder = io.Folder.open_to_read(top)
-  request = cap_request.load(folder)
-  waiting = reserve_request.load_all(folder).map(each => each.reserve)
-  cancels = cancel_request.load(folder)
-  current = journal.read_ledger(top)
-  canceled = cancel_request.unjournaled(cancels, current)
-  io.write_stdout(report.status(current, request, waiting, canceled, shows_all))
+  (waiting, current) = requests.read_with_ledger(top)
+  io.write_stdout(report.status(current, waiting, shows_all))
 }
 
 fn run(command: Command) {

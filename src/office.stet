@@ -6,15 +6,13 @@ import logging
 import time { Date }
 import zone { Zone }
 import ./arrivals { Arrivals }
-import ./cancel_request
-import ./cap_request
 import ./intake
 import ./journal { Journal }
 import ./ledger { Cap, Event, Release, paid_by }
 import ./outbox
 import ./report
+import ./requests { Change }
 import ./reserve { Reserve }
-import ./reserve_request
 import ./round
 import ./spool
 
@@ -80,14 +78,14 @@ pub fn Office.run_round(edit self, seen: Arrivals = Arrivals.new()) -> spool.Lef
 
   // Nothing is decided until every waiting cancel is in the ledger, and they wait until it's saved.
   claim before Office.decide(current, _) {
-    any cancel_request.load(_) returned request {
-      every hold in cancel_request.holds_of(request) {
+    any requests.load_cancels(_) returned cancels {
+      every hold in requests.holds_of(cancels) {
         current.journal.ledger.canceled.has(hold.instruction)
       }
     }
   }
 
-  claim before cancel_request.remove(_) { Office.decide returned _ }
+  claim before requests.remove_cancels(_) { Office.decide returned _ }
 
   @deliver(is_resumed: true)  // An earlier run may have been cut short.
 
@@ -95,13 +93,13 @@ pub fn Office.run_round(edit self, seen: Arrivals = Arrivals.new()) -> spool.Lef
   files = spool.finished_files(@folder, edit leftovers)
 
   // Cancels come before the files are read, since each frees an id for a correction.
-  lock = cap_request.lock(@folder)
-  cancels = cancel_request.load(@folder)
-  canceled = cancel_request.unjournaled(cancels, @journal.ledger)
+  lock = requests.lock(@folder)
+  cancels = requests.load_cancels(@folder)
+  canceled = requests.unjournaled(cancels, @journal.ledger)
   @journal.add_cancels(canceled)
   batch = intake.read_batch(@folder, files, @journal.ledger)
   decisions = @decide(batch)
-  if cancels is not none { cancel_request.remove(@folder) }
+  if cancels is not none { requests.remove_cancels(@folder) }
   _ = take lock
   report.log_round(canceled.values(), batch, decisions, @journal.ledger)
 
@@ -116,8 +114,7 @@ fn Office.decide(edit self, batch: intake.Batch) -> List<Event> {
   proved require batch.is_new_to(@journal.ledger) and @journal.ledger.undelivered.is_empty()
 
   claim if succeeds { @journal.is_committed() }
-  claim before cap_request.remove(_) { Office.commit returned _ }
-  claim before reserve_request.remove(_, _) { Office.commit returned _ }
+  claim before requests.remove_changes(_, _) { Office.commit returned _ }
 
   // What's journaled is the round that round.stet has claims about, on the ledger as it then
   // stands.
@@ -151,11 +148,11 @@ fn Office.decide(edit self, batch: intake.Batch) -> List<Event> {
   }
 
   if @journal.ledger.daily_cap != @daily_cap { @journal.add(:daily_cap_set(@daily_cap)) }
-  request = cap_request.load(@folder)
-  if request is some(change) { @change_cap(change, today) }
+  cap_changes = requests.load_cap_changes(@folder)
+  @take_up(cap_changes, today)
   prove batch.is_new_to(@journal.ledger) and @journal.ledger.undelivered.is_empty()
-  reserve_requests = reserve_request.load_all(@folder)
-  @update_reserves(reserve_requests, today)
+  reserve_changes = requests.load_reserve_changes(@folder)
+  @update_reserves(reserve_changes, today)
 
   prove batch.is_new_to(@journal.ledger) and @journal.ledger.undelivered.is_empty()
   @journal.add_rejections(batch.rejections)
@@ -164,23 +161,32 @@ fn Office.decide(edit self, batch: intake.Batch) -> List<Event> {
   spec decided_on = @journal.ledger
   @commit(decisions)
   proof reserve.keeps_the_same(@journal.ledger.reserves, decided_on.reserves, paid_by(decisions))
-  if request is not none { cap_request.remove(@folder) }
-  for change in reserve_requests { reserve_request.remove(@folder, change) }
+  requests.remove_changes(@folder, cap_changes + reserve_changes)
   decisions
 }
 
-fn Office.change_cap(edit self, request: cap_request.Request, today: Date) {
+// A change lapses if its day ended before any round saw it.
+fn Office.take_up(edit self, changes: [Change], today: Date) {
   claim @journal.ledger.has_states_of(old @journal.ledger)
 
-  if @zone.to_local(request.made_at).date < today {
-    logging.warn("a change of cap came too late for its day", [("cap", "{request.cap}")])
-  } else {
-    @journal.add(:cap_changed(request.cap))
-    logging.info("the cap is changed for the rest of the day", [("cap", "{request.cap}")])
+  for change in changes {
+    invariant @journal.ledger.has_states_of(old @journal.ledger)
+
+    if @zone.to_local(change.made_at).date < today {
+      report.log_lapsed(change.setting)
+      continue
+    }
+
+    match change.setting {
+      :cap(cap) => @journal.add(:cap_changed(cap))
+      :reserve(reserve) => @journal.add(:reserve_changed(reserve))
+    }
+
+    report.log_change(change.setting)
   }
 }
 
-fn Office.update_reserves(edit self, requests: [reserve_request.Request], today: Date) {
+fn Office.update_reserves(edit self, changes: [Change], today: Date) {
   claim @journal.ledger.has_states_of(old @journal.ledger)
 
   for reserve in @journal.ledger.reserves.changes_to(@daily_reserves) {
@@ -189,16 +195,7 @@ fn Office.update_reserves(edit self, requests: [reserve_request.Request], today:
     @journal.add(:daily_reserve_set(reserve))
   }
 
-  for request in requests {
-    reserve = request.reserve
-    if @zone.to_local(request.made_at).date < today {
-      logging.warn("a change of reserve came too late for its day", [("reserve", "{reserve}")])
-    } else {
-      @journal.add(:reserve_changed(reserve))
-      logging.info("a reserve is changed for the rest of the day", [("reserve", "{reserve}")])
-    }
-  }
-
+  @take_up(changes, today)
   now = Clock.now()
   for (priority, end) in @reserve_ends() {
     invariant @journal.ledger.has_states_of(old @journal.ledger)

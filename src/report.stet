@@ -2,11 +2,11 @@
 import logging
 import system
 import unicode
-import ./cap_request { Request }
 import ./intake { Batch }
 import ./ledger { Event, Ledger, Release }
 import ./payment { Payment }
-import ./reserve { Reserve, Reserves }
+import ./requests { Setting, Waiting }
+import ./reserve { Reserves }
 
 fn log_payment(message: LogLine, payment: Payment) {
   logging.info(message, [
@@ -28,6 +28,24 @@ pub fn log_doubt(payment: Payment, file: Str) {
     ("amount", "{payment.amount()}"),
     ("file", "{file}"),
   ])
+}
+
+pub fn log_change(setting: Setting) {
+  match setting {
+    :cap(cap) => logging.info("the cap is changed for the rest of the day", [("cap", "{cap}")])
+    :reserve(reserve) => {
+      logging.info("a reserve is changed for the rest of the day", [("reserve", "{reserve}")])
+    }
+  }
+}
+
+pub fn log_lapsed(setting: Setting) {
+  match setting {
+    :cap(cap) => logging.warn("a change of cap came too late for its day", [("cap", "{cap}")])
+    :reserve(reserve) => {
+      logging.warn("a change of reserve came too late for its day", [("reserve", "{reserve}")])
+    }
+  }
 }
 
 // This may be more than any Money holds.
@@ -93,21 +111,14 @@ fn format_rows(rows: [Row]) -> Text {
 }
 
 // The holds are listed in the order of their turns. With `shows_all`, so is all that's finished.
-// `canceled` has the holds that have been canceled since the last round, by id.
-pub fn status(
-  ledger: Ledger,
-  request: Request?,
-  waiting: [Reserve],
-  canceled: Map<Text, Payment>,
-  shows_all: Bool,
-) -> Text {
+pub fn status(ledger: Ledger, waiting: Waiting, shows_all: Bool) -> Text {
   var text = "{ledger.day}: cap {ledger.cap()}, released {ledger.spent}, room {ledger.room()}\n"
   if ledger.late > 0 {
     text.add("an earlier day's releases went out late, and took {ledger.late} of the room\n")
   }
 
-  if request is some(change) {
-    text.add("a cap of {change.cap} is waiting for the next round\n")
+  for setting in waiting.settings {
+    if setting is :cap(cap) { text.add("a cap of {cap} is waiting for the next round\n") }
   }
 
   for reserve in ledger.reserves.list() {
@@ -116,7 +127,8 @@ pub fn status(
     text.add(if reserve.until is some(until) { ", until {until}\n" } else { "\n" })
   }
 
-  for each in waiting {
+  for setting in waiting.settings {
+    :reserve(each) = setting else continue
     text.add(
       "a reserve of {each.amount} for priority {each.priority} is waiting for the next round\n"
     )
@@ -124,7 +136,7 @@ pub fn status(
 
   var rows = List<Row>()
   for payment in ledger.held.values().sorted_by(each => (each.priority, each.arrival)) {
-    if canceled.has(payment.id()) { continue }
+    if waiting.canceled.has(payment.id()) { continue }
     is_behind_reserve = ledger.open_to(payment) < payment.amount() <= ledger.room()
     rows.push(payment_row("held", payment, if is_behind_reserve { "behind a reserve" } else { "" }))
   }
@@ -134,7 +146,7 @@ pub fn status(
       rows.push(payment_row("released", release.payment, "{release.day}"))
     }
 
-    for payment in ledger.canceled.values() + canceled.values() {
+    for payment in ledger.canceled.values() + waiting.canceled.values() {
       rows.push(payment_row("canceled", payment, ""))
     }
 

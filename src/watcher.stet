@@ -7,9 +7,8 @@ import tasks
 import time { Date }
 import unix
 import ./arrivals { Arrivals, Sighting }
-import ./cap_request
 import ./office { Office }
-import ./reserve_request
+import ./requests
 import ./spool
 
 // How soon a file that a round had to leave is tried again, and a jump of the clock is noticed.
@@ -36,7 +35,7 @@ fn NextRound.note(edit self, change: unix.Change) {
   match change.kind {
     // A hard link is only reported as created.
     :created | :closed_after_write | :moved_here => {
-      if path == cap_request.file_name or reserve_request.priority_of(path) is not none {
+      if requests.is_change_file(path) {
         @start_within(0s)
       } else if path.strip_prefix("spool/") is some(below) and not spool.is_hidden(below) {
         @arrivals.add(below, sighting_of(change))
