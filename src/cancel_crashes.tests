@@ -1,17 +1,14 @@
 // Cancels that meet a crash, a round, another operator or damage.
-import io
 import server/scenarios {
-  check_all_or_nothing, check_concurrent, day, main_host, move_clock, power_loss, read_file,
-  remove_file, run_command, write_file,
+  check_all_or_nothing, check_concurrent, power_loss, read_file, remove_file, run_command,
+  write_file,
 }
 import ./machine {
-  cancel, collect, collect_orders, kill_round, names_in, paid, round, send, status,
+  cancel, collect, collect_orders, kill_round, names_in, paid, round, rows, send, sync_office,
+  with_tool,
 }
-import ./main
 
 with scenarios
-
-fn with_tool(scene: fn()) { scenarios.run(main.main, autostart: false, scene) }
 
 // Under a cap of 100, the office holds van and ink.
 fn with_office(scene: fn()) {
@@ -21,15 +18,6 @@ fn with_office(scene: fn()) {
     _ = round()
     scene()
   })
-}
-
-fn sync_office() {
-  main_host().run_function(() => io.sync_tree("office") catch e { panic("{e}") })
-}
-
-fn canceled() -> List<Text> {
-  lines = run_command("status office --all").stdout.lines()
-  lines.filter(line => line.starts_with("canceled")).map(line => line.words().list()[2..].join(" "))
 }
 
 test "a cancel is saved whole or not at all, and keeps an earlier one" {
@@ -58,12 +46,13 @@ test "whatever fails in the round that takes up a cancel, it lasts and spares th
     send("1", "van", "140")
     sync_office()
     _ = simulate(() => run_command("round office --cap 100"))
-    expect canceled() == ["400.00 van"]
+    expect rows("canceled") == ["canceled 1 400.00 van"]
     cancel("ink")
     if each(true, false) { power_loss() }
     _ = round("1000")
     expect collect_orders().map(order => "{order.amount} {order.id}") == ["140.00 van"]
-    expect canceled() == ["400.00 van", "350.00 ink"] and names_in("rejected").is_empty()
+    expect rows("canceled") == ["canceled 1 400.00 van", "canceled 1 350.00 ink"]
+    expect names_in("rejected").is_empty()
   })
 }
 

@@ -1,16 +1,12 @@
 // An operator's cancels.
-import io
 import system
 import server/scenarios { CommandResult, day, kill, move_clock, run_command, start_command, wait }
 import ./machine {
-  cancel, instruction, names_in, paid, round, round_with, send, send_file, set_cap, status,
-  write_old_office,
+  cancel, exists, instruction, names_in, paid, round, round_with, rows, send, send_file, set_cap,
+  status, status_all, with_tool, write_old_office,
 }
-import ./main
 
 with scenarios
-
-fn with_tool(scene: fn()) { scenarios.run(main.main, autostart: false, scene) }
 
 // Under a cap of 1000, the office has released rent, and holds van and ink.
 fn with_office(scene: fn()) {
@@ -23,12 +19,6 @@ fn with_office(scene: fn()) {
   })
 }
 
-// The state, priority, amount and id in each row of `status --all`.
-fn rows() -> List<Text> {
-  lines = run_command("status office --all").stdout.lines()
-  lines[2..].map(line => line.words().list().first_items(4).join(" "))
-}
-
 test "a cancel takes effect at once with nothing running, and doesn't lapse" {
   with_office(() => {
     expect run_command("cancel office van")
@@ -39,7 +29,7 @@ test "a cancel takes effect at once with nothing running, and doesn't lapse" {
       held          2  350.00  ink
 
       """
-    expect run_command("status office --all").stdout == """
+    expect status_all() == """
       2027-03-01: cap 1000.00, released 700.00, room 300.00
       STATE     PRIORITY  AMOUNT  ID OR FILE
       held             2  350.00  ink
@@ -107,7 +97,7 @@ test "a missing argument or a wrong folder is refused, and no folder is made" {
   with_office(() => {
     expect run_command(each("cancel office", "cancel")).exit_code == 2
     expect run_command("cancel {each("nowhere", "office/spool")} van").exit_code == 1
-    expect scenarios.main_host().run_function(() => io.exists("nowhere") catch _ { true }) == false
+    expect not exists("nowhere")
   })
 }
 

@@ -1,13 +1,12 @@
 // An operator's changes to the cap.
 import server/scenarios { check_concurrent, day, move_clock, run_command, write_file }
-import ./machine { paid, round, send, set_cap }
-import ./main
+import ./machine { paid, round, send, set_cap, with_tool }
 
 with scenarios
 
 // The office has released 60 of its daily 100, and holds a payment of 50.
 fn with_office(scene: fn()) {
-  scenarios.run(main.main, autostart: false, () => {
+  with_tool(() => {
     send("1", "a", "60")
     send("1", "hold", "50")
     _ = round()
@@ -79,7 +78,7 @@ test "a change that's made during a round comes wholly before it or after it" {
 }
 
 test "a change belongs to the day that it is in the office's time zone, and not the operator's" {
-  scenarios.run(main.main, autostart: false, settings: ["TZ=JST-9"], () => {
+  with_tool(settings: ["TZ=JST-9"], () => {
     _ = round()
     move_clock(7h)  // It's now 01:00 on March 2 in the office, and still March 1 in UTC.
     expect run_command("TZ=UTC0 cap office 0").exit_code == 0

@@ -1,12 +1,11 @@
 // Kills, power cuts and a failing disk, at each step of a round.
 import io
-import server/scenarios { day, main_host, move_clock, power_loss, run_command, set_disk_fault }
-import ./machine { collect, kill_round, names_in, paid, round, send, send_file }
-import ./main
+import server/scenarios { day, move_clock, power_loss, run_command, set_disk_fault }
+import ./machine {
+  collect, kill_round, names_in, on_machine, paid, round, send, send_file, sync_office, with_tool,
+}
 
 with scenarios
-
-fn with_tool(scene: fn()) { scenarios.run(main.main, autostart: false, scene) }
 
 // Leaves one hold from an earlier round, and five files in the spool.
 fn fill_spool() {
@@ -17,7 +16,7 @@ fn fill_spool() {
   send("2", "small", "10")
   send("1", "urgent", "50")
   send_file("1/bad", "nonsense")
-  main_host().run_function(() => io.sync_tree("office") catch e { panic("{e}") })
+  sync_office()
 }
 
 fn check_recovery() {
@@ -52,7 +51,7 @@ test "releases that a crash delays until the next day take up that day's room" {
     _ = round()
     send("1", "a", "60")
     send("1", "b", "40")
-    main_host().run_function(() => io.sync_tree("office") catch e { panic("{e}") })
+    sync_office()
     _ = simulate(only: [:crash], () => run_command("round office --cap 100"))
     first_day = collect()
 
@@ -71,7 +70,7 @@ test "releases that a crash delays until the next day take up that day's room" {
 test "whatever fails in the very first round, the next one works" {
   with_tool(() => {
     send("1", "a", "1")
-    main_host().run_function(() => io.sync_tree(".") catch e { panic("{e}") })
+    on_machine(() => io.sync_tree("."))
     _ = simulate(() => run_command("round office --cap 100"))
     _ = round()
     expect paid() == "a"

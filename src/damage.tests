@@ -1,13 +1,10 @@
 // A journal that has lost something, which would otherwise forget a hold or pay twice.
 import server/scenarios { remove_file, run_command, write_file }
 import ./machine {
-  Backup, back_up, collect, kill_round, names_in, paid, restore, round, send, set_cap,
+  Backup, back_up, collect, kill_round, names_in, paid, restore, round, send, set_cap, with_tool,
 }
-import ./main
 
 with scenarios
-
-fn with_tool(scene: fn()) { scenarios.run(main.main, autostart: false, scene) }
 
 test "a journal that's restored from before a hold's release doesn't pay it again" {
   with_tool(() => {

@@ -1,26 +1,22 @@
 // Releases in doubt, and how an operator settles them.
-import io
-import server/scenarios { day, main_host, move_clock, run_command }
-import ./machine { cancel, kill_round, names_in, orders, paid, round, send, set_cap, status }
-import ./main
+import server/scenarios { day, move_clock, run_command }
+import ./machine {
+  cancel, ids_logged, in_office, kill_round, names_in, orders, paid, round, rows, send, set_cap,
+  status, with_tool,
+}
 
 with scenarios
-
-fn in_office(change: fn(io.Folder) fails io.Error) {
-  main_host().run_function(() => change(io.Folder.open_to_edit("office")) catch e { panic("{e}") })
-}
 
 // Runs a round that has to stop at a doubt, and returns the ids that it names.
 fn ids_in_doubt() -> List<Text> {
   result = run_command("round office --cap 1000")
   expect result.exit_code == 1
-  doubts = result.stderr.lines().filter(line => line.starts_with("error: in doubt"))
-  doubts.map(line => { "{line.split('"').get(1) else panic("it has an id")}" })
+  ids_logged(result.stderr, "error: in doubt")
 }
 
 // Under a cap of 1000, van is held, and rent and ink are in doubt as releases 1 and 2.
 fn with_two_doubts(scene: fn()) {
-  scenarios.run(main.main, autostart: false, () => {
+  with_tool(() => {
     send("1", "rent", "700")
     send("2", "van", "400")
     send("2", "ink", "100")
@@ -57,9 +53,7 @@ test "during a doubt no file is picked up, but an operator's commands work" {
   with_two_doubts(() => {
     send("1", "tax", "50")
     expect ids_in_doubt() == ["rent", "ink"] and names_in("spool/1") == ["tax"]
-    lines = run_command("status office --all").stdout.lines()
-    released = lines.filter(line => line.starts_with("released"))
-    expect released.map(line => { "{line.words().list()[3]}" }) == ["rent", "ink"]
+    expect rows("released") == ["released 1 700.00 rent", "released 2 100.00 ink"]
     expect run_command("cancel office rent").exit_code == 1
     cancel("van")
     set_cap("2000")

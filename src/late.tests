@@ -5,15 +5,15 @@ import server/scenarios {
   day, move_clock, power_loss, run_command, set_disk_fault, start_command, wait,
 }
 import ./machine {
-  collect, collect_orders, kill_round, names_in, order_names, round, send, set_cap,
+  collect, collect_orders, kill_round, names_in, order_names, round, send, set_cap, status,
+  with_tool,
 }
-import ./main
 
 with scenarios
 
 // On March 1, a for 60 and b for 40 are released, and the bank gets only the first `paid_count`.
 fn with_delayed_releases(paid_count: Int, scene: fn()) {
-  scenarios.run(main.main, autostart: false, () => {
+  with_tool(() => {
     _ = round()
     send("1", "a", "60")
     send("1", "b", "40")
@@ -114,12 +114,12 @@ test "a cap that's changed after the crash lapses at midnight, and the late rele
     move_clock(day * each(1, 2))
     send_rivals()
     expect round().contains("too late") and collect() == ["b", "for-60"]
-    expect run_command("status office").stdout.contains("went out late, and took 40.00 of the room")
+    expect status().contains("went out late, and took 40.00 of the room")
   })
 }
 
 test "if midnight comes during a round, the new day is charged for what hasn't gone by then" {
-  scenarios.run(main.main, autostart: false, () => {
+  with_tool(() => {
     _ = round()
     send("1", "a", "60")
     send("1", "b", "40")
@@ -144,7 +144,7 @@ test "if midnight comes during a round, the new day is charged for what hasn't g
 }
 
 test "a file that goes out after a pause over midnight takes up the new day's room" {
-  scenarios.run(main.main, autostart: false, () => {
+  with_tool(() => {
     _ = round()
     send("1", "a", "100")
 
@@ -170,7 +170,7 @@ test "a file that goes out after a pause over midnight takes up the new day's ro
 
 test "whichever file operation midnight comes at, the new day is charged for all that it pays" {
   set_time_limit(120s)
-  scenarios.run(main.main, autostart: false, () => {
+  with_tool(() => {
     _ = round()
     send("1", "a", "60")
     send("1", "b", "40")

@@ -1,12 +1,11 @@
 // What the log says of a round that was killed.
 import sim
 import server/scenarios { kill, start_command }
-import ./machine { cancel, collect_orders, kill_round_at, paid, round, send, status }
-import ./main
+import ./machine {
+  cancel, collect_orders, ids_logged, kill_round_at, paid, round, send, status, with_tool,
+}
 
 with scenarios
-
-fn with_tool(scene: fn()) { scenarios.run(main.main, autostart: false, scene) }
 
 test "a restart logs the release that it finishes, and doesn't call its file a repeat" {
   with_tool(() => {
@@ -28,13 +27,6 @@ test "a restart logs the release that it finishes, and doesn't call its file a r
   })
 }
 
-// The ids in the lines that begin with `start`.
-fn ids_logged(log: Str, start: Str) -> List<Text> {
-  log.lines()
-    .filter(line => line.starts_with("info: {start}"))
-    .map(line => { "{line.split('"').get(1) else panic("it has an id")}" })
-}
-
 test "wherever rounds are killed, each logs all that it sends, and only a resend is called one" {
   set_time_limit(120s)
   with_tool(() => {
@@ -54,7 +46,7 @@ test "wherever rounds are killed, each logs all that it sends, and only a resend
         sim.pause_at_file_operation(operation, 1m, () => process.wait_for_exit(1m), _ => kill())
       if operation >= 400 { expect killed is none }  // So no operation was left out.
       log = process.stderr()
-      resends.extend(ids_logged(log, "sent again"))
+      resends.extend(ids_logged(log, "info: sent again"))
       sent = collect_orders()
       for order in sent {
         fields = "id=\"{order.id}\" amount={order.amount}"
@@ -62,7 +54,7 @@ test "wherever rounds are killed, each logs all that it sends, and only a resend
       }
 
       // A release that had appeared already isn't logged again.
-      expect not ids_logged(log, "released").any(id => bank.has(id))
+      expect not ids_logged(log, "info: released").any(id => bank.has(id))
       bank += sent.map(order => order.id)
       if at == 0 and status().contains("unwanted") { cancel("unwanted") }
     }

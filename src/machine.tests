@@ -1,12 +1,40 @@
 // Helpers for the tests that run the real main on a simulated machine.
 import codec
+import file_details
 import io
 import json
 import sim
 import server/scenarios {
   day, kill, main_host, move_clock, run_command, set_disk_fault, start_command, wait, write_file,
 }
+import ./main
 import ./outbox { Order }
+
+// The machine starts with no office, on 2027-03-01 at 09:00 UTC.
+pub fn with_tool(settings: [Str] = [], scene: fn()) {
+  scenarios.run(main.main, autostart: false, settings: settings, scene)
+}
+
+// Makes file calls on the machine, which have to succeed.
+pub fn on_machine<R>(calls: fn() -> R fails io.Error) -> R {
+  main_host().run_function(() => calls() catch e { panic("{e}") })
+}
+
+pub fn in_office<R: Owned>(calls: fn(io.Folder) -> R fails io.Error) -> R {
+  on_machine(() => calls(io.Folder.open_to_edit("office")))
+}
+
+pub fn exists(path: Path) -> Bool { on_machine(() => io.exists(path)) }
+
+// After this, a power cut can't undo what the test has set up.
+pub fn sync_office() { on_machine(() => io.sync_tree("office")) }
+
+// The folder is below the spool, as it is for `send`.
+pub fn chmod(folder: Str, mode: Int) {
+  spool: Path = "office/spool"
+  path = spool.inside(folder) else panic("it's below the spool")
+  on_machine(() => file_details.chmod(path, mode))
+}
 
 pub fn instruction(id: Str, amount: Str, reference: Str? = none) -> Text {
   field = if reference is some(text) { ",\"reference\":\"{text}\"" } else { "" }
@@ -23,17 +51,11 @@ pub fn send_file(path: Str, contents: Str) {
   write_file("office/spool/{path}", contents)
 }
 
-pub fn names_in(folder: Str) -> List<Text> {
-  main_host().run_function(() => {
-    (io.Folder.open_to_read("office").list_names(folder)) catch e { panic("{e}") }
-  })
-}
+pub fn names_in(folder: Str) -> List<Text> { in_office(office => office.list_names(folder)) }
 
 pub fn files_below(folder: Str) -> List<Text> {
-  main_host().run_function(() => {
-    entries = (io.Folder.open_to_read("office").walk(folder, _ => true)) catch e { panic("{e}") }
-    entries.filter(entry => entry.stat.kind is not :folder).map(entry => entry.name)
-  })
+  entries = in_office(office => office.walk(folder, _ => true))
+  entries.filter(entry => entry.stat.kind is not :folder).map(entry => entry.name)
 }
 
 // The outbox's reader leaves hidden files alone.
@@ -82,10 +104,7 @@ pub fn kill_round_at(operation: Int, daily_cap: Str) -> Text? {
 // Plays the bank's side, which takes each file out of the outbox for good.
 pub fn collect_orders() -> List<Order> {
   taken = orders()
-  for name in order_names() {
-    main_host().run_function(() => io.remove("office/outbox/{name}") catch e { panic("{e}") })
-  }
-
+  for name in order_names() { in_office(office => office.remove("outbox/{name}")) }
   taken
 }
 
@@ -103,6 +122,28 @@ pub fn round_with(reserves: Str) -> Text {
 }
 
 pub fn status() -> Text { run_command("status office").stdout }
+
+pub fn status_all() -> Text { run_command("status office --all").stdout }
+
+// The words of each line of `status --all`.
+pub fn status_words() -> List<List<Text>> {
+  status_all().lines().map(line => line.words().map(word => "{word}"))
+}
+
+// The state, priority, amount and id in each of one state's rows of `status --all`. With no state,
+// it has every line but the day's totals and the headings, so an unexpected note shows up too.
+pub fn rows(state: Str? = none) -> List<Text> {
+  lines = status_words()[1..].filter(words => words[0] != "STATE")
+  listed = lines.filter(words => state is none or state == words[0])
+  listed.map(words => words.first_items(4).join(" "))
+}
+
+// The ids in the log's lines that begin with `start`.
+pub fn ids_logged(log: Str, start: Str) -> List<Text> {
+  log.lines()
+    .filter(line => line.starts_with(start))
+    .map(line => { "{line.split('"').get(1) else panic("it has an id")}" })
+}
 
 pub fn cancel(id: Str) { expect run_command("cancel office {id}").exit_code == 0 }
 

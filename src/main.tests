@@ -1,10 +1,11 @@
 // These tests run the real main on a simulated machine, which starts on 2027-03-01 at 09:00 UTC.
 import server/scenarios { day, move_clock, read_file, run_command }
-import ./machine { instruction, names_in, orders, paid, round, send, send_file, set_cap }
+import ./machine {
+  instruction, names_in, orders, paid, round, send, send_file, set_cap, status, status_all,
+  with_tool,
+}
 
 with scenarios
-
-fn with_tool(scene: fn()) { scenarios.run(main, autostart: false, scene) }
 
 test "a round releases by priority and arrival, holds what doesn't fit, and logs it" {
   with_tool(() => {
@@ -68,7 +69,7 @@ test "setting the clock back doesn't bring back a day's room" {
 }
 
 test "a day begins at midnight in the local time zone" {
-  scenarios.run(main, autostart: false, settings: ["TZ=JST-9"], () => {
+  with_tool(settings: ["TZ=JST-9"], () => {
     for id in ["a", "b"] { send("1", id, "100") }
     _ = round()
     move_clock(5h + 59m)
@@ -96,7 +97,7 @@ test "status shows the room and the holds, and with --all the state of everythin
     send("soon", "lost", "1")
     _ = round()
     set_cap("70")
-    expect run_command("status office --all").stdout == """
+    expect status_all() == """
       2027-03-01: cap 100.00, released 60.00, room 40.00
       a cap of 70.00 is waiting for the next round
       STATE     PRIORITY   AMOUNT  ID OR FILE
@@ -108,7 +109,7 @@ test "status shows the room and the holds, and with --all the state of everythin
       """
 
     _ = round()
-    expect run_command("status office").stdout == """
+    expect status() == """
       2027-03-01: cap 70.00, released 60.00, room 10.00
       STATE  PRIORITY   AMOUNT  ID OR FILE
       held          1    50.00  sooner
@@ -134,7 +135,7 @@ test "one long id doesn't make every line of status long" {
     for id in ["a", "b", "c"] { send("1", id, "1") }
     send_file("1/long", instruction("x".repeat(10_000), "1"))
     _ = round()
-    expect run_command("status office --all").stdout.size < 11_000
+    expect status_all().size < 11_000
   })
 }
 
@@ -143,7 +144,7 @@ test "whatever is long in a file, status grows by no more than that file and a l
     for id in ["a", "b", "c"] { send("1", id, each("1", "1000")) }
     send_file("1/bad", "nonsense")
     _ = round()
-    before = run_command("status office --all").stdout
+    before = status_all()
 
     long = "x".repeat(10_000)
     contents = each(
@@ -156,7 +157,7 @@ test "whatever is long in a file, status grows by no more than that file and a l
     )
     send_file("1/{each("d", "d".repeat(255))}", contents)
     _ = round()
-    after = run_command("status office --all").stdout
+    after = status_all()
     expect after.lines().size == before.lines().size + 1
     expect after.size <= before.size + contents.size + 400
   })

@@ -3,9 +3,8 @@ import server/scenarios { day, move_clock, power_loss, read_file, run_command }
 import ./helpers { march }
 import ./machine {
   collect_orders, files_below, instruction, kill_round, names_in, round, send_file, set_cap,
-  set_reserve,
+  set_reserve, status_words, with_tool,
 }
-import ./main
 
 // Amounts are in tens, so that payments often fit exactly.
 type Priority = Int where 1 <= it <= 3
@@ -180,8 +179,7 @@ fn Model.states(self, daily_cap: Int) -> List<Text> {
 fn original_name(kept_name: Str) -> Text { kept_name.cut_last('-').1 else kept_name }
 
 fn real_states() -> List<Text> {
-  run_command("status office --all").stdout.lines().filter_map(line => {
-    words = line.words().list()
+  status_words().filter_map(words => {
     match words {
       ["priority" | "held" | "released" | "canceled", ..] => words.join(" ")
       ["rejected", name, ..] => "rejected {original_name(name)}"
@@ -347,5 +345,5 @@ test "any run of files, rounds, crashes, days and operators gives each file the 
   steps: Steps,
 ) with scenarios {
   set_time_limit(120s)
-  scenarios.run(main.main, autostart: false, () => check_steps(steps))
+  with_tool(() => check_steps(steps))
 }

@@ -1,14 +1,10 @@
 // The order of arrival, when files come while the program is busy or can't take them.
-import file_details
 import io
 import sim
 import server/scenarios { HostProcess, main_host, start_command, wait, write_file }
-import ./machine { instruction, paid, round, send }
-import ./main
+import ./machine { chmod, in_office, instruction, on_machine, paid, round, send, with_tool }
 
 with scenarios
-
-fn with_tool(scene: fn()) { scenarios.run(main.main, autostart: false, scene) }
 
 fn with_watcher(scene: fn(HostProcess)) {
   with_tool(() => {
@@ -20,25 +16,14 @@ fn with_watcher(scene: fn(HostProcess)) {
 }
 
 fn make_folder(folder: Str) {
-  main_host().run_function(() => {
-    io.Folder.open_or_create("office").make_folders("spool/{folder}") catch e { panic("{e}") }
-  })
+  on_machine(() => io.Folder.open_or_create("office").make_folders("spool/{folder}"))
 }
 
 // This makes a program's own calls, since `write_file` isn't reported if a chmod follows at once.
 fn send_in(folder: Str, id: Str, amount: Str = "1") {
   make_folder(folder)
   wait(10ms)
-  main_host().run_function(() => {
-    path = "spool/{folder}/{id}"
-    io.Folder.open_to_edit("office").save(path, instruction(id, amount)) catch e { panic("{e}") }
-  })
-}
-
-fn chmod(folder: Str, mode: u16) {
-  main_host().run_function(() => file_details.chmod("office/spool/1/{folder}", mode) catch e {
-    panic("{e}")
-  })
+  in_office(office => office.save("spool/{folder}/{id}", instruction(id, amount)))
 }
 
 test "a file that arrives behind a round's search isn't passed by one that arrives ahead of it" {
@@ -77,10 +62,10 @@ test "a file in a new folder doesn't get the folder's place, if the watch was bu
 test "a file that was out of reach keeps ahead of those that came after it" {
   with_watcher(_ => {
     send_in("1/bank", "first", "60")
-    chmod("bank", each(0o500, 0))
+    chmod("1/bank", each(0o500, 0))
     wait(10s)
     send("1", "second", "60")
-    chmod("bank", 0o700)
+    chmod("1/bank", 0o700)
     wait(10s)
     expect paid() == "first"
   })
@@ -124,7 +109,7 @@ fn Upstream.resume_watch(self) {
 }
 
 fn Upstream.wait_for_round(self) {
-  chmod("bank", 0o700)
+  chmod("1/bank", 0o700)
   @resume_watch()
   wait(12s)
 }
@@ -133,12 +118,9 @@ fn Upstream.take_step(edit self, step: Step, batch: Str) {
   match step {
     :arrive(folder) => send_in(path_of(folder), @next_id())
     :move_folder_in => {
-      chmod("bank", 0o700)
+      chmod("1/bank", 0o700)
       @resume_watch()
-      main_host().run_function(() => {
-        io.rename("drafts/{batch}", "office/spool/1/{batch}") catch e { panic("{e}") }
-      })
-
+      on_machine(() => io.rename("drafts/{batch}", "office/spool/1/{batch}"))
       @ids.push(batch)
       wait(10ms)
     }
@@ -146,7 +128,7 @@ fn Upstream.take_step(edit self, step: Step, batch: Str) {
     :arrive_out_of_reach(can_be_listed) => {
       @wait_for_round()
       send_in("1/bank", @next_id())
-      chmod("bank", if can_be_listed { 0o500 } else { 0 })
+      chmod("1/bank", if can_be_listed { 0o500 } else { 0 })
       wait(12s)
     }
     :arrive_during_round(operation, first, second) => {

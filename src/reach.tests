@@ -1,27 +1,17 @@
 // Senders' folders that go out of reach while a round is picking up their files.
-import file_details
 import sim
-import server/scenarios { kill, main_host, start_command, wait }
-import ./machine { kill_round_at, names_in, paid, round, send, status }
-import ./main
+import server/scenarios { kill, start_command, wait }
+import ./machine { chmod, kill_round_at, names_in, paid, round, send, status, with_tool }
 
 with scenarios
 
 // The spool has a in a sender's own folder, and then b.
 fn with_spool(scene: fn()) {
-  scenarios.run(main.main, autostart: false, () => {
+  with_tool(() => {
     _ = round("10")
     send("1/north", "a", "1")
     send("2", "b", "1")
     scene()
-  })
-}
-
-fn chmod(folder: Str, mode: Int) {
-  main_host().run_function(() => {
-    spool: Path = "office/spool"
-    path = spool.inside(folder) else panic("it's below the spool")
-    file_details.chmod(path, mode) catch e { panic("{e}") }
   })
 }
 

@@ -1,19 +1,13 @@
 // Readers that take the outbox as a whole folder.
-import io
 import sim
 import server/scenarios {
   kill, main_host, power_loss, run_command, set_disk_fault, start_command, wait,
 }
-import ./machine { kill_round_at, names_in, order_names, orders, paid, round, send }
-import ./main
+import ./machine {
+  in_office, kill_round_at, names_in, order_names, orders, paid, round, send, with_tool,
+}
 
 with scenarios
-
-fn with_tool(scene: fn()) { scenarios.run(main.main, autostart: false, scene) }
-
-fn in_office(change: fn(io.Folder) fails io.Error) {
-  main_host().run_function(() => change(io.Folder.open_to_edit("office")) catch e { panic("{e}") })
-}
 
 fn ids_in(folder: Str) -> List<Text> {
   if names_in("").has(folder) { orders(folder).map(order => order.id) } else { [] }

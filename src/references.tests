@@ -1,13 +1,11 @@
 // In telling a repeat, an empty reference is the same as none.
-import server/scenarios { run_command }
+import server/scenarios
 import ./machine {
-  cancel, instruction, names_in, orders, paid, round, send, send_file, status, write_office,
+  cancel, instruction, names_in, orders, paid, round, send, send_file, status, status_all,
+  with_tool, write_office,
 }
-import ./main
 
 with scenarios
-
-fn with_tool(scene: fn()) { scenarios.run(main.main, autostart: false, scene) }
 
 test "a payment that comes again with an empty reference, or without its empty one, is a repeat" {
   with_tool(() => {
@@ -66,9 +64,9 @@ test "an older office that paid such a repeat keeps all that it recorded" {
       canceled         2  400.00  van
 
       """
-    expect run_command("status office --all").stdout == recorded
+    expect status_all() == recorded
     if each(true, false) { send("1", "van", "400") }
     _ = round("2000")
-    expect paid() == "" and run_command("status office --all").stdout == recorded
+    expect paid() == "" and status_all() == recorded
   })
 }

@@ -3,14 +3,13 @@ import server/scenarios {
   check_all_or_nothing, check_concurrent, day, move_clock, read_file, run_command, start_command,
   wait, write_file,
 }
-import ./machine { names_in, paid, round_with, send, set_cap, set_reserve, status }
-import ./main
+import ./machine { names_in, paid, round_with, send, set_cap, set_reserve, status, with_tool }
 
 with scenarios
 
 // It's 09:00. Under 1=800@16:00, the office has released 300 at priority 1, and holds 600.
 fn with_office(scene: fn()) {
-  scenarios.run(main.main, autostart: false, () => {
+  with_tool(() => {
     send("1", "a", "300")
     send("3", "hold", "600")
     _ = round_with("1=800@16:00")

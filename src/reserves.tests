@@ -1,14 +1,11 @@
 // Room that's kept back for urgent payments, on a simulated machine that starts at 09:00 UTC.
-import io
-import server/scenarios {
-  day, main_host, move_clock, power_loss, run_command, start_command, wait, write_file,
+import server/scenarios { day, move_clock, power_loss, run_command, start_command, wait }
+import ./machine {
+  collect, exists, kill_round, names_in, paid, round_with, send, status, status_all, sync_office,
+  with_tool, write_old_office,
 }
-import ./machine { collect, kill_round, names_in, paid, round_with, send, status, write_old_office }
-import ./main
 
 with scenarios
-
-fn with_tool(scene: fn()) { scenarios.run(main.main, autostart: false, scene) }
 
 test "routine payments leave room for the payroll" {
   with_tool(() => {
@@ -136,12 +133,8 @@ test "a badly written reserve, or a priority that's given twice, makes no office
     reserve = each("1=-5", "1=1.001", "x=5", "-1=5", "1=5@24:00", "1=5@", "1=5 --reserve 01=6")
     command = each("round", "watch")
     expect run_command("{command} office --cap 1000 --reserve {reserve}").exit_code == 2
-    expect not has_office()
+    expect not exists("office")
   })
-}
-
-fn has_office() -> Bool {
-  main_host().run_function(() => io.exists("office") catch e { panic("{e}") })
 }
 
 test "watch runs one round at a reserve's time, and the reserve is back after midnight" {
@@ -190,7 +183,7 @@ test "watch notices a reserve's time when the clock jumps past it" {
 }
 
 test "a reserve's time is in the office's time zone" {
-  scenarios.run(main.main, autostart: false, settings: ["TZ=JST-9"], () => {
+  with_tool(settings: ["TZ=JST-9"], () => {
     send("3", "a", "500")
     _ = round_with("1=800@18:01")
     expect paid() == ""
@@ -265,7 +258,7 @@ test "whatever fails in a round, a restart keeps back just the same room" {
     _ = round_with("")
     send("1", "a", "300")
     for amount in ["500.01", "500"] { send("3", "for-{amount}", amount) }
-    main_host().run_function(() => io.sync_tree("office") catch e { panic("{e}") })
+    sync_office()
     _ = simulate(() => run_command("round office --cap 1000 --reserve 1=500 --reserve 2=1@09:00"))
     power_loss()
     expect round_with("1=500 2=1@09:00").ends_with("held=1 cap=1000.00 room=200.00 kept=200.00\n")
@@ -279,7 +272,7 @@ test "an office from before reserves carries on, and its day's releases count to
     send("1", "paid", "300")
     _ = round_with("1=500")
     expect paid() == ""
-    expect run_command("status office --all").stdout == """
+    expect status_all() == """
       2027-01-07: cap 1000.00, released 300.00, room 700.00
       priority 1: reserve 500.00, kept 200.00
       STATE     PRIORITY  AMOUNT  ID OR FILE

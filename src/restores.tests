@@ -2,13 +2,10 @@
 import server/scenarios { power_loss, remove_file, run_command }
 import ./machine {
   Backup, back_up, cancel, collect_orders, kill_round, kill_round_at, names_in, paid, restore,
-  round, send, status,
+  round, rows, send, status, with_tool,
 }
-import ./main
 
 with scenarios
-
-fn with_tool(scene: fn()) { scenarios.run(main.main, autostart: false, scene) }
 
 fn accept(backup: Backup) {
   restore(backup)
@@ -49,14 +46,11 @@ data Mishap { files: Files, is_delivering: Bool, syncs: Syncs, cuts_power: Bool,
 
 type Mishaps = List<Mishap> where 1 <= it.size <= 3
 
-fn rows(state: Str) -> List<List<Text>> {
-  lines = run_command("status office --all").stdout.lines()
-  lines.map(line => line.words().map(word => "{word}")).filter(words => words[0] == state)
-}
-
-// The number, priority, amount and id of each file that the bank takes.
+// The number of each file that the bank takes, and the row that `status` should have for it.
 fn collect_numbered() -> List<Text> {
-  collect_orders().map(order => "{order.release} {order.priority} {order.amount} {order.id}")
+  collect_orders().map(order => {
+    "{order.release} released {order.priority} {order.amount} {order.id}"
+  })
 }
 
 test "through any kills and restores, the bank gets just what was released under each number" (
@@ -90,8 +84,9 @@ test "through any kills and restores, the bank gets just what was released under
     _ = round("1000")
     bank += collect_numbered()
     released = rows("released")
-    expect bank == List.filled_by(released.size, at => "{at + 1} {released[at][1..4].join(" ")}")
-    expect (released + rows("canceled")).map(row => row[3]).sorted() == (ids + ["last"]).sorted()
+    expect bank == List.filled_by(released.size, at => "{at + 1} {released[at]}")
+    listed = (released + rows("canceled")).map(row => { "{row.words().list()[3]}" })
+    expect listed.sorted() == (ids + ["last"]).sorted()
     expect names_in("outbox").is_empty() and names_in("staging").is_empty()
   })
 }

@@ -1,13 +1,12 @@
 // The files in which an operator's requests wait, of every kind together.
 import server/scenarios { read_file, run_command, write_file }
-import ./machine { cancel, names_in, paid, round, send, set_cap, set_reserve, status }
-import ./main
+import ./machine { cancel, names_in, paid, round, send, set_cap, set_reserve, status, with_tool }
 
 with scenarios
 
 // Under a cap of 1000, the office has released rent, and holds van.
 fn with_office(scene: fn()) {
-  scenarios.run(main.main, autostart: false, () => {
+  with_tool(() => {
     send("1", "rent", "700")
     send("2", "van", "400")
     _ = round("1000")

@@ -1,16 +1,12 @@
 // The watch command, on a simulated machine that starts at 09:00 UTC.
-import file_details
 import io
-import server/scenarios {
-  HostProcess, checkpoint, main_host, move_clock, run_command, start_command, wait, write_file,
-}
-import ./machine { instruction, names_in, paid, round, send, send_file, set_cap }
-import ./main
+import server/scenarios { HostProcess, move_clock, run_command, start_command, wait }
+import ./machine { chmod, exists, on_machine, paid, round, send, send_file, set_cap, with_tool }
 
 with scenarios
 
 fn with_watcher(scene: fn(HostProcess)) {
-  scenarios.run(main.main, autostart: false, () => {
+  with_tool(() => {
     watcher = start_command("watch office --cap 100")
     wait(1s)
     scene(watcher)
@@ -68,18 +64,13 @@ test "a higher cap and midnight each start a round, and nothing else does" {
   })
 }
 
-fn chmod(mode: u16) {
-  main_host()
-    .run_function(() => file_details.chmod("office/spool/1", mode) catch e { panic("{e}") })
-}
-
 test "a file that was out of reach is tried again" {
   with_watcher(watcher => {
     send("1", "a", "1")
-    chmod(0o500)
+    chmod("1", 0o500)
     wait(6s)
     expect watcher.stderr().contains("can't pick up")
-    chmod(0o700)
+    chmod("1", 0o700)
     wait(1m)
     expect paid() == "a"
   })
@@ -109,16 +100,16 @@ test "midnight's round starts at once, and not at the next look at the clock" {
 }
 
 test "a watch stops if its office is moved, and a round carries on under the new name" {
-  scenarios.run(main.main, autostart: false, () => {
+  with_tool(() => {
     send("1", "rent", "700")
     send("2", "van", "400")
     _ = round("1000")
     watcher = start_command("watch office --cap 1000")
     wait(1s)
-    main_host().run_function(() => io.rename("office", "moved") catch e { panic("{e}") })
+    on_machine(() => io.rename("office", "moved"))
     expect watcher.wait_for_exit(1m) == 1
     expect watcher.stderr().contains("the office's folder was moved or removed")
-    expect not main_host().run_function(() => io.exists("office") catch e { panic("{e}") })
+    expect not exists("office")
 
     result = run_command("round moved --cap 1100")
     expect result.exit_code == 0 and result.stderr.ends_with("room=0.00\n")

@@ -2,33 +2,24 @@
 import io
 import sim
 import server/scenarios { main_host, wait }
-import ./machine { instruction, kill_round, names_in, paid, round, send }
-import ./main
+import ./machine {
+  in_office, instruction, kill_round, names_in, on_machine, paid, round, send, with_tool,
+}
 
 with scenarios
 
-fn with_tool(scene: fn()) { scenarios.run(main.main, autostart: false, scene) }
-
 // Opens a file in the spool as a shell's `>` does, and writes the start of its contents.
 fn begin_writing(path: Str, start: Str) -> io.File {
-  main_host().run_function(() => {
-    file = io.Folder.open_to_edit("office").open_to_write("spool/{path}", durable: false) catch e {
-      panic("{e}")
-    }
-
-    {
-      file.resize(0)
-      file.add(start)
-    } catch e {
-      panic("{e}")
-    }
-
+  in_office(office => {
+    file = office.open_to_write("spool/{path}", durable: false)
+    file.resize(0)
+    file.add(start)
     file
   })
 }
 
 fn finish_writing(take file: io.File, rest: Str) {
-  main_host().run_function(() => file.add(rest) catch e { panic("{e}") })
+  on_machine(() => file.add(rest))
   _ = take file
   wait(10ms)
 }
