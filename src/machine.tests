@@ -73,18 +73,26 @@ pub fn orders(folder: Str = "outbox") -> List<Order> {
 // The ids in the outbox, in order.
 pub fn paid() -> Text { orders().map(order => order.id).join(" ") }
 
+// `reserves` has the daily ones, with spaces between them, as in "1=800@16:00 2=100".
+fn round_command(daily_cap: Str, reserves: Str = "") -> Text {
+  options = reserves.words().map(reserve => " --reserve {reserve}")
+  "round office --cap {daily_cap}{options.join("")}"
+}
+
 // Runs a round, and returns its log.
-pub fn round(daily_cap: Str = "100") -> Text {
-  result = run_command("round office --cap {daily_cap}")
+pub fn round(daily_cap: Str = "100", reserves: Str = "") -> Text {
+  result = run_command(round_command(daily_cap, reserves))
   expect result.exit_code == 0
   result.stderr
 }
 
+pub fn round_with(reserves: Str) -> Text { round("1000", reserves) }
+
 // Kills a round in the first sync at which `is_time` holds, or `later_syncs` after that. A round
 // that never gets that far runs to its end.
-pub fn kill_round(daily_cap: Str, later_syncs: Int, is_time: fn() -> Bool) {
+pub fn kill_round(daily_cap: Str, later_syncs: Int, reserves: Str = "", is_time: fn() -> Bool) {
   set_disk_fault(:slow(1s), optional: true)
-  process = start_command("round office --cap {daily_cap}")
+  process = start_command(round_command(daily_cap, reserves))
   wait(500ms)
   while process.exit_code() is none and not is_time() { wait(1s) }
   wait(1s * later_syncs)
@@ -95,7 +103,7 @@ pub fn kill_round(daily_cap: Str, later_syncs: Int, is_time: fn() -> Bool) {
 
 // Kills a round just before one of its file operations. Returns its log, or none if it ended first.
 pub fn kill_round_at(operation: Int, daily_cap: Str) -> Text? {
-  process = start_command("round office --cap {daily_cap}")
+  process = start_command(round_command(daily_cap))
   (_, killed) =
     sim.pause_at_file_operation(operation, 1m, () => process.wait_for_exit(1m), _ => kill())
   if killed is none { none } else { process.stderr() }
@@ -114,11 +122,6 @@ pub fn set_cap(amount: Str) { expect run_command("cap office {amount}").exit_cod
 
 pub fn set_reserve(reserve: Str) {
   expect run_command("reserve office {reserve}").exit_code == 0
-}
-
-// Runs a round under a cap of 1000, and returns its log.
-pub fn round_with(reserves: Str) -> Text {
-  round("1000" + reserves.words().map(reserve => " --reserve {reserve}").join(""))
 }
 
 pub fn status() -> Text { run_command("status office").stdout }

@@ -254,15 +254,14 @@ fn Trial.collect(edit self) {
   }
 }
 
-// What follows --cap on a round's command line.
-fn Trial.options(self) -> Text {
-  reserves =
-    @models[0].daily_reserves.map((priority, each) => " --reserve {each.written(priority)}")
-  "{@daily_cap * 10}{reserves.join("")}"
+fn Trial.written_cap(self) -> Text { "{@daily_cap * 10}" }
+
+fn Trial.written_reserves(self) -> Text {
+  @models[0].daily_reserves.map((priority, each) => each.written(priority)).join(" ")
 }
 
 fn Trial.crash(edit self, phase: Phase, later_syncs: Int, cuts_power: Bool) {
-  kill_round(@options(), later_syncs, () => has_begun(phase))
+  kill_round(@written_cap(), later_syncs, @written_reserves(), () => has_begun(phase))
   if cuts_power { power_loss() }
   @collect()
   for model in copy @models {
@@ -288,7 +287,7 @@ fn Trial.cancel(edit self, file: File) {
 }
 
 fn Trial.run_round(edit self) {
-  _ = round(@options())
+  _ = round(@written_cap(), @written_reserves())
   @collect()
   for edit model in @models { model.run_round(@daily_cap) }
 

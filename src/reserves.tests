@@ -213,7 +213,7 @@ test "a clock that goes back to the evening before doesn't end the day's reserve
 // Releases 300 at priority 1 and whatever else is in the spool, and is killed before any goes out.
 fn kill_after_release(reserve: Str) {
   send("1", "late", "300")
-  kill_round("1000 --reserve {reserve}", 0, () => not names_in("outbox").is_empty())
+  kill_round("1000", 0, reserves: reserve, () => not names_in("outbox").is_empty())
   expect paid() == ""
 }
 
