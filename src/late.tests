@@ -1,6 +1,5 @@
 // Releases that a crash or a slow disk keeps from the outbox until a later day, or until the cap
 // has changed.
-import sim
 import server/scenarios {
   day, move_clock, power_loss, run_command, set_disk_fault, start_command, wait,
 }
@@ -8,6 +7,7 @@ import ./machine {
   collect, collect_orders, kill_round, names_in, order_names, round, send, set_cap, status,
   with_tool,
 }
+import ./sweeps { at_each_moment, each_operation, interrupt_round }
 
 with scenarios
 
@@ -143,25 +143,22 @@ test "if midnight comes during a round, the new day is charged for what hasn't g
   })
 }
 
+// Returns whether midnight came while the file was in the outbox under its hidden name.
+fn pause_over_midnight(operation: Int) -> Bool {
+  _ = round()
+  send("1", "a", "100")
+  was_hidden = interrupt_round(operation, () => {
+    is_hidden = names_in("outbox").has(".000000000001.json")
+    if is_hidden { move_clock(day) }
+    is_hidden
+  })
+
+  was_hidden == true
+}
+
 test "a file that goes out after a pause over midnight takes up the new day's room" {
-  with_tool(() => {
-    _ = round()
-    send("1", "a", "100")
-
-    // Midnight comes while the file is in the outbox under its hidden name.
-    operation = each(1..=300)
-    (_, was_hidden) = sim.pause_at_file_operation(
-      operation,
-      1m,
-      () => round(),
-      _ => {
-        is_hidden = names_in("outbox").has(".000000000001.json")
-        if is_hidden { move_clock(day) }
-        is_hidden
-      },
-    )
-
-    if was_hidden != true { return }
+  set_time_limit(120s)
+  at_each_moment(pause_over_midnight, () => {
     send("1", "b", "100")
     _ = round()
     expect collect() == ["a"]
@@ -174,19 +171,12 @@ test "whichever file operation midnight comes at, the new day is charged for all
     _ = round()
     send("1", "a", "60")
     send("1", "b", "40")
-    operation = each(1..=300)
-    (_, first_day) = sim.pause_at_file_operation(
-      operation,
-      1m,
-      () => round(),
-      _ => {
-        paid_count = order_names().size
-        move_clock(day)
-        paid_count
-      },
-    )
+    first_day = interrupt_round(each_operation(), () => {
+      paid_count = order_names().size
+      move_clock(day)
+      paid_count
+    })
 
-    if operation == 300 { expect first_day is none }  // So no operation was left out.
     paid_count = first_day else return
     send_rivals()
     _ = round()

@@ -1,19 +1,20 @@
 // What the log says of a round that was killed.
-import sim
-import server/scenarios { kill, start_command }
-import ./machine {
-  cancel, collect_orders, ids_logged, kill_round_at, paid, round, send, status, with_tool,
-}
+import server/scenarios
+import ./machine { cancel, collect_orders, ids_logged, paid, round, send, status, with_tool }
+import ./sweeps { after_the_end, at_each_moment, each_operation, kill_round_at }
 
 with scenarios
 
-test "a restart logs the release that it finishes, and doesn't call its file a repeat" {
-  with_tool(() => {
-    _ = round("1000")
-    send("1", "rent", "700")
-    _ = kill_round_at(each(1..=250), "1000")
-    if paid() != "" or not status().contains("released 700.00") { return }
+fn kill_between_release_and_delivery(operation: Int) -> Bool {
+  _ = round("1000")
+  send("1", "rent", "700")
+  _ = kill_round_at(operation, "1000")
+  paid() == "" and status().contains("released 700.00")
+}
 
+test "a restart logs the release that it finishes, and doesn't call its file a repeat" {
+  set_time_limit(120s)
+  at_each_moment(kill_between_release_and_delivery, () => {
     log = round("1000")
     expect paid() == "rent" and not log.contains("sent again")
     expect log.count(`info: released by an earlier round id="rent" amount=700.00 priority=1`) == 1
@@ -39,13 +40,8 @@ test "wherever rounds are killed, each logs all that it sends, and only a resend
     }
 
     var resends = Set<Text>(), bank = List<Text>()
-    first = each(1..=400)
-    for at, operation in [first, each(100, 1000), 1000] {
-      process = start_command("round office --cap 200")
-      (_, killed) =
-        sim.pause_at_file_operation(operation, 1m, () => process.wait_for_exit(1m), _ => kill())
-      if operation >= 400 { expect killed is none }  // So no operation was left out.
-      log = process.stderr()
+    for at, operation in [each_operation(), each(100, after_the_end), after_the_end] {
+      log = kill_round_at(operation, "200").log
       resends.extend(ids_logged(log, "info: sent again"))
       sent = collect_orders()
       for order in sent {

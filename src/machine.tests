@@ -3,7 +3,6 @@ import codec
 import file_details
 import io
 import json
-import sim
 import server/scenarios {
   day, kill, main_host, move_clock, run_command, set_disk_fault, start_command, wait, write_file,
 }
@@ -74,7 +73,7 @@ pub fn orders(folder: Str = "outbox") -> List<Order> {
 pub fn paid() -> Text { orders().map(order => order.id).join(" ") }
 
 // `reserves` has the daily ones, with spaces between them, as in "1=800@16:00 2=100".
-fn round_command(daily_cap: Str, reserves: Str = "") -> Text {
+pub fn round_command(daily_cap: Str, reserves: Str = "") -> Text {
   options = reserves.words().map(reserve => " --reserve {reserve}")
   "round office --cap {daily_cap}{options.join("")}"
 }
@@ -99,14 +98,6 @@ pub fn kill_round(daily_cap: Str, later_syncs: Int, reserves: Str = "", is_time:
   expect process.exit_code() is none | some(0)
   kill()
   set_disk_fault(:ok)
-}
-
-// Kills a round just before one of its file operations. Returns its log, or none if it ended first.
-pub fn kill_round_at(operation: Int, daily_cap: Str) -> Text? {
-  process = start_command(round_command(daily_cap))
-  (_, killed) =
-    sim.pause_at_file_operation(operation, 1m, () => process.wait_for_exit(1m), _ => kill())
-  if killed is none { none } else { process.stderr() }
 }
 
 // Plays the bank's side, which takes each file out of the outbox for good.

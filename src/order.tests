@@ -3,6 +3,7 @@ import io
 import sim
 import server/scenarios { HostProcess, main_host, start_command, wait, write_file }
 import ./machine { chmod, in_office, instruction, on_machine, paid, round, send, with_tool }
+import ./sweeps { each_operation, interrupt_round }
 
 with scenarios
 
@@ -31,18 +32,11 @@ test "a file that arrives behind a round's search isn't passed by one that arriv
     for folder in ["1/a", "1/b"] { make_folder(folder) }
     _ = round()
     (first, second) = each(("1/a", "1/b"), ("1/b", "1/a"))
-    operation = each(1..=150)
-    (_, sent) = sim.pause_at_file_operation(
-      operation,
-      1m,
-      () => round(),
-      _ => {
-        send(first, "first", "60")
-        send(second, "second", "60")
-      },
-    )
+    sent = interrupt_round(each_operation(), () => {
+      send(first, "first", "60")
+      send(second, "second", "60")
+    })
 
-    if operation == 150 { expect sent is none }  // So no operation was left out.
     _ = round()
     expect sent is none or paid() == "first"
   })

@@ -1,11 +1,9 @@
 // Readers that take the outbox as a whole folder.
-import sim
 import server/scenarios {
   kill, main_host, power_loss, run_command, set_disk_fault, start_command, wait,
 }
-import ./machine {
-  in_office, kill_round_at, names_in, order_names, orders, paid, round, send, with_tool,
-}
+import ./machine { in_office, names_in, order_names, orders, paid, round, send, with_tool }
+import ./sweeps { each_operation, interrupt_round, kill_round_at }
 
 with scenarios
 
@@ -43,9 +41,7 @@ test "if the outbox goes after a kill, a release appears once, or every start na
   with_tool(() => {
     _ = round("1000")
     send("1", "rent", "700")
-    operation = each(1..=250)
-    is_killed = kill_round_at(operation, "1000") is not none
-    if operation == 250 { expect not is_killed }  // So no operation was left out.
+    is_killed = kill_round_at(each_operation(), "1000").was_killed
     was_in_outbox = not names_in("outbox").is_empty()
     has_appeared = paid() == "rent"
     if each(true, false) { move_outbox("batch") } else { in_office(it => it.remove_tree("outbox")) }
@@ -119,19 +115,13 @@ test "whenever the outbox is taken from a running round, each release appears on
   set_time_limit(120s)
   with_tool(() => {
     send_three()
-    (taking, operation) = (each(Taking.all), each(1..=400))
-    (_, taken) = sim.pause_at_file_operation(
-      operation,
-      1m,
-      () => round(),
-      _ => {
-        var reader = Reader {}
-        reader.take_outbox(taking)
-        reader
-      },
-    )
+    taking = each(Taking.all)
+    taken = interrupt_round(each_operation(), () => {
+      var reader = Reader {}
+      reader.take_outbox(taking)
+      reader
+    })
 
-    if operation == 400 { expect taken is none }  // So no operation was left out.
     var reader = take taken else return
     reader.read()
     expect reader.paid == ["a", "b", "c"]

@@ -1,9 +1,10 @@
 // A journal that's restored and accepted, while the office still has a later round's files.
 import server/scenarios { power_loss, remove_file, run_command }
 import ./machine {
-  Backup, back_up, cancel, collect_orders, kill_round, kill_round_at, names_in, paid, restore,
-  round, rows, send, status, with_tool,
+  Backup, back_up, cancel, collect_orders, kill_round, names_in, paid, restore, round, rows, send,
+  status, with_tool,
 }
+import ./sweeps { each_operation, kill_round_at }
 
 with scenarios
 
@@ -20,9 +21,7 @@ test "after a kill and a restore, each payment goes once, and a canceled one nev
     _ = round("1000")
     backup = back_up()
 
-    operation = each(1..=250)
-    _ = kill_round_at(operation, "1200")
-    if operation == 250 { expect paid() == "rent van" }  // So no operation was left out.
+    if not kill_round_at(each_operation(), "1200").was_killed { expect paid() == "rent van" }
     if paid() != "rent" { return }
 
     accept(backup)
@@ -96,7 +95,7 @@ test "a waiting file that isn't its release's own never appears, however it got 
   with_tool(() => {
     _ = round()
     send("1", "rent", "70")
-    _ = kill_round_at(each(1..=250), "100")
+    _ = kill_round_at(each_operation(), "100")
     if paid() != "" { return }
 
     path = each("staging/000000000001.json", "outbox/.000000000001.json")

@@ -1,10 +1,10 @@
 // Senders that are still writing a file when a round gets to it.
 import io
-import sim
 import server/scenarios { main_host, wait }
 import ./machine {
   in_office, instruction, kill_round, names_in, on_machine, paid, round, send, with_tool,
 }
+import ./sweeps { each_operation, interrupt_round }
 
 with scenarios
 
@@ -52,15 +52,7 @@ test "whenever a sender starts to write, its payment is paid once, and nothing i
     }
 
     written = each(0, 20)
-    operation = each(1..=240)
-    (_, begun) = sim.pause_at_file_operation(
-      operation,
-      1m,
-      () => round(),
-      _ => begin_writing("1/a", whole[..written]),
-    )
-
-    if operation == 240 { expect begun is none }  // So no operation was left out.
+    begun = interrupt_round(each_operation(), () => begin_writing("1/a", whole[..written]))
     file = take begun else return
     _ = round()
     finish_writing(file, whole[written..])
