@@ -1,44 +1,33 @@
 #!/usr/bin/env python3
 """Has a reader move or remove the real outbox while the built program is delivering."""
 import glob
-import json
 import os
 import re
 import shutil
 import signal
-import subprocess
 import time
 
-PROGRAM = os.environ["PROGRAM"]
+from support import paid, run, send, start
+
 IDS = [f"p{n:03}" for n in range(500)]
-
-# It's about noon in this time zone, so the day can't end during the test.
-os.environ["TZ"] = f"NOON{time.gmtime().tm_hour - 12}"
-
-
-def ids_in(folder):
-    return [json.load(open(path))["id"] for path in sorted(glob.glob(f"{folder}/*"))]
 
 
 def run_round(office):
-    command = [PROGRAM, "round", office, "--cap", "1000"]
-    return subprocess.run(command, capture_output=True, text=True)
+    return run("round", office, "--cap", "1000")
 
 
 def stop_in_delivery(office, command):
     """Returns the program, stopped when some payments have appeared and some haven't."""
     for _ in range(20):
         shutil.rmtree(office, ignore_errors=True)
-        os.makedirs(f"{office}/spool/1")
         for payment_id in IDS:
-            with open(f"{office}/spool/1/{payment_id}", "x") as file:
-                json.dump({"id": payment_id, "payee": "Ann", "amount": 1}, file)
-        process = subprocess.Popen([PROGRAM, command, office, "--cap", "1000"], stderr=subprocess.DEVNULL)
+            send(1, payment_id, office=office)
+        process = start(command, office, "--cap", "1000")
         while not os.path.exists(f"{office}/outbox/000000000001.json"):
             assert process.poll() in (None, 0)
         process.send_signal(signal.SIGSTOP)
         time.sleep(0.2)
-        if len(ids_in(f"{office}/outbox")) < len(IDS):
+        if len(paid(f"{office}/outbox")) < len(IDS):
             return process
         process.kill()
         process.wait()
@@ -51,11 +40,11 @@ for command in ["round", "watch"]:
             office = f"{command}-{is_moved}-{is_killed}"
             process = stop_in_delivery(office, command)
             try:
-                paid = []
+                taken = []
                 if is_moved:
                     os.rename(f"{office}/outbox", f"{office}/batch")
                 else:
-                    paid = ids_in(f"{office}/outbox")
+                    taken = paid(f"{office}/outbox")
                     shutil.rmtree(f"{office}/outbox")
                 os.mkdir(f"{office}/outbox")  # This often has the removed one's inode.
 
@@ -68,17 +57,17 @@ for command in ["round", "watch"]:
                 process.kill()
                 process.wait()
 
-            paid += ids_in(f"{office}/batch")
+            taken += paid(f"{office}/batch")
             if is_killed:
                 for _ in range(2):
                     result = run_round(office)
                     doubts = re.findall(r'in doubt id="(\w+)" amount=1.00 file="(.*)"', result.stderr)
                     assert result.returncode == 1 and [each for each, _ in doubts] == IDS
                 for payment_id, name in doubts:
-                    settled = name.replace(".doubt", ".sent" if payment_id in paid else ".json")
+                    settled = name.replace(".doubt", ".sent" if payment_id in taken else ".json")
                     os.rename(f"{office}/{name}", f"{office}/{settled}")
 
             assert run_round(office).returncode == 0
-            assert paid + ids_in(f"{office}/outbox") == IDS, f"{office} lost or repeated a payment"
+            assert taken + paid(f"{office}/outbox") == IDS, f"{office} lost or repeated a payment"
             assert not glob.glob(f"{office}/outbox/.*") and not os.listdir(f"{office}/staging")
             assert is_killed or not glob.glob(f"{office}/batch/.*")
