@@ -228,11 +228,11 @@ fn Office.commit(edit self, decisions: [Event]) {
 
   // A release with no staged file would be in doubt.
   claim before Journal.commit(synced) {
-    last outbox.stage(_, staged) returned _ and staged == synced.ledger.undelivered
+    last outbox.stage_new(_, staged) returned _ and staged == synced.ledger.undelivered
   }
 
   @journal.add_in_turn(decisions)
-  outbox.stage(@folder, @journal.ledger.undelivered)
+  outbox.stage_new(@folder, @journal.ledger.undelivered)
   @journal.commit()
 }
 

@@ -56,15 +56,33 @@ fn contents(release: Release) -> Text {
   "{json.encode(order)}\n"
 }
 
-// The names sort in the order of release.
+// These are all the names that a release's file can have. N is its number, and has leading zeros so
+// that the names sort in the order of release. It usually goes from staged to hidden to appeared.
+//
+//   Name      Where            What it means               What may follow
+//   staged    staging/N.json   It has yet to go.           hidden
+//   hidden    outbox/.N.json   It has yet to go.           appeared, or the reader takes the folder
+//   appeared  outbox/N.json    The reader may pay it.      the reader takes it
+//   sent      staging/N.sent   It has appeared.            nothing
+//   doubt     staging/N.doubt  It may or may not have.     sent or staged, by an operator's rename
+//   draft     staging/N.draft  Nothing, as it may be torn. sent, staged or doubt
+//
+// A file that has gone is written again, by way of a draft. A run that sees its outbox removed
+// knows which had appeared, and writes each as sent or staged. A restart has only the mark to go
+// by, and writes a doubt unless that shows that the file appeared.
+//
+// The mark is the empty file outbox/.N.batch, where N is the delivery's last release. It's made
+// once all the waiting files are hidden, and before any of them appears. So while it's there, a
+// file that has gone from that folder has appeared. It's removed before a file is written again.
+//
+// Once the journal has the delivery, the mark goes, and so does all that's left in staging/.
 fn stem(release: Release) -> Text { release.number.zero_pad(12) }
-fn file_name(release: Release) -> Text { "{stem(release)}.json" }
-fn hidden_name(release: Release) -> Text { ".{file_name(release)}" }
-fn mark_name(last: Release) -> Text { ".{stem(last)}.batch" }
 
-// In staging/, a release's file says that it has yet to go, that it has appeared, or that it's in
-// doubt. An operator settles a doubt by renaming that file as one of the other two.
-fn staged_path(release: Release) -> Text { "staging/{file_name(release)}" }
+// A name is in the outbox, and a path is from the office's folder.
+fn appeared_name(release: Release) -> Text { "{stem(release)}.json" }
+fn hidden_name(release: Release) -> Text { ".{stem(release)}.json" }
+fn mark_name(last: Release) -> Text { ".{stem(last)}.batch" }
+fn staged_path(release: Release) -> Text { "staging/{stem(release)}.json" }
 fn sent_path(release: Release) -> Text { "staging/{stem(release)}.sent" }
 fn doubt_path(release: Release) -> Text { "staging/{stem(release)}.doubt" }
 fn draft_path(release: Release) -> Text { "staging/{stem(release)}.draft" }
@@ -78,7 +96,7 @@ fn hidden_number(name: Str, suffix: Str) -> Int? {
 pub proof fn names_never_clash(first: Release, second: Release) {
   require 0 < first.number < second.number
 
-  claim file_name(first) != file_name(second)
+  claim appeared_name(first) != appeared_name(second)
 }
 
 // A restored journal uses numbers again, so a file's name doesn't show whose it is.
@@ -112,7 +130,8 @@ pub fn prepare(office: io.Folder, ledger: Ledger) {
   }
 }
 
-fn save_all(office: io.Folder, releases: [Release], path_of: fn(Release) -> Text) {
+// Returns once the files are on disk. A power failure before then may leave any of them torn.
+fn write_in_place(office: io.Folder, releases: [Release], path_of: fn(Release) -> Text) {
   if releases.is_empty() { return }
   for release in releases {
     office.save(path_of(release), contents(release), durable: false)
@@ -122,18 +141,21 @@ fn save_all(office: io.Folder, releases: [Release], path_of: fn(Release) -> Text
   office.sync("staging")
 }
 
-// Returns once the releases' files are on disk in staging/.
-pub fn stage(office: io.Folder, releases: [Release]) { save_all(office, releases, staged_path) }
-
-// Once the journal has a release, a restart trusts its files. So they get their names only when
-// they're on disk.
-fn save_whole(office: io.Folder, releases: [Release], path_of: fn(Release) -> Text) {
-  save_all(office, releases, draft_path)
+// This is for releases that the journal has, since a restart trusts their files. Each gets its name
+// only when it's on disk.
+fn write_by_drafts(office: io.Folder, releases: [Release], path_of: fn(Release) -> Text) {
+  write_in_place(office, releases, draft_path)
   for release in releases {
     office.rename(draft_path(release), path_of(release), durable: false)
   }
 
   office.sync("staging")
+}
+
+// This is for releases that the journal doesn't have yet. They need no drafts, since `prepare`
+// discards their files after a crash.
+pub fn stage_new(office: io.Folder, releases: [Release]) {
+  write_in_place(office, releases, staged_path)
 }
 
 // `outbox` stays open, so that a delivery ends in the folder that it began in, even if that's
@@ -142,33 +164,51 @@ pub type Delivery { outbox: io.Folder, mark: Text, waiting: Set<Int> }
 
 pub fn Delivery.is_waiting(self, release: Release) -> Bool { @waiting.has(release.number) }
 
+// What a release's files show. One that's `gone` has no file, unless that's a doubt or a draft.
+type Progress = waiting | appeared | gone
+
+fn progress_of(release: Release, office: io.Folder, outbox: io.Folder) -> Progress {
+  if has_file(office, sent_path(release), release) { return :appeared }
+  if has_file(office, staged_path(release), release) { return :waiting }
+  if has_file(outbox, hidden_name(release), release) { return :waiting }
+  if has_file(outbox, appeared_name(release), release) { :appeared } else { :gone }
+}
+
+// Files appear in order, and give up their hidden names as they do. If one has gone in any other
+// way, somebody has meddled with the folder, and its mark shows nothing.
+fn Delivery.mark_shows_appeared(self, gone: [Release]) -> Bool {
+  first_waiting = @waiting.keys().min()
+  for release in gone {
+    is_out_of_turn = first_waiting is some(number) and number < release.number
+    if is_out_of_turn or @outbox.exists(hidden_name(release)) { return false }
+  }
+
+  @outbox.exists(@mark)
+}
+
+fn Delivery.put_in_doubt(self, office: io.Folder, gone: [Release]) {
+  @outbox.remove(@mark)  // Otherwise settling one doubt could clear the rest.
+  for release in gone { report.log_doubt(release.payment, doubt_path(release)) }
+  write_by_drafts(office, gone, doubt_path)
+}
+
 // Finds which of the journal's undelivered releases have yet to appear, or fails if it can't tell.
 pub fn begin(office: io.Folder, releases: [Release]) -> Delivery {
   require not releases.is_empty()
 
-  outbox = open_outbox(office)
   mark = mark_name(releases[releases.size - 1])
-  var waiting = Set<Int>(), gone = List<Release>(), is_intact = true
+  var delivery = Delivery { outbox: open_outbox(office), mark, waiting: Set() }
+  var gone = List<Release>()
   for release in releases {
-    if has_file(office, sent_path(release), release) { continue }
-    if has_file(office, staged_path(release), release)
-        or has_file(outbox, hidden_name(release), release) {
-      waiting.add(release.number)
-    } else if not has_file(outbox, file_name(release), release) {
-      gone.push(release)
-
-      // Files appear in order, and give up their hidden names as they do.
-      if not waiting.is_empty() or outbox.exists(hidden_name(release)) { is_intact = false }
+    match progress_of(release, office, delivery.outbox) {
+      :waiting => delivery.waiting.add(release.number)
+      :gone => gone.push(release)
+      :appeared => {}
     }
   }
 
-  if gone.is_empty() or (is_intact and outbox.exists(mark)) {
-    return Delivery { outbox, mark, waiting }
-  }
-
-  outbox.remove(mark)  // Otherwise settling one doubt could clear the rest.
-  for release in gone { report.log_doubt(release.payment, doubt_path(release)) }
-  save_whole(office, gone, doubt_path)
+  if gone.is_empty() or delivery.mark_shows_appeared(gone) { return delivery }
+  delivery.put_in_doubt(office, gone)
   fail error.other(
     "can't tell whether the releases in doubt reached the outbox, so settle them as README.md says"
   )
@@ -195,25 +235,31 @@ pub fn deliver(
   }
 }
 
-// Moves the staged files to the outbox, under their hidden names.
+// Moves the staged files to the outbox, under their hidden names, and then marks that folder.
 fn Delivery.hand_over(self, office: io.Folder, releases: [Release]) {
   for release in releases {
     if @is_waiting(release) and has_file(office, staged_path(release), release) {
+      // The name may be taken, by this same file if a power failure half undid its move, or by
+      // another release's from before the journal was restored. The staged one is the one to send.
       @outbox.remove(hidden_name(release), durable: false)
       office.rename_new(staged_path(release), hidden_name(release), durable: false, into: @outbox)
     }
   }
 
-  _ = @outbox.open_to_write(@mark, durable: false)
+  @make_mark()
   @outbox.sync()
   office.sync("staging")
 }
 
+// Opening it creates it if it's missing. `save` could leave a temporary file with the reader.
+fn Delivery.make_mark(self) { _ = @outbox.open_to_write(@mark, durable: false) }
+
+// Gives each hidden file its real name, in order.
 fn Delivery.reveal(edit self, releases: [Release], is_in_time: fn() -> Bool) -> Outcome {
   for release in releases {
     if not @is_waiting(release) { continue }
     if not is_in_time() { return :out_of_time(none) }
-    @outbox.rename_new(hidden_name(release), file_name(release), durable: false)
+    @outbox.rename_new(hidden_name(release), appeared_name(release), durable: false)
     _ = @waiting.swap_remove(release.number)
     if not is_in_time() { return :out_of_time(release.number) }
 
@@ -232,8 +278,8 @@ fn Delivery.start_again(edit self, office: io.Folder, releases: [Release]) {
   waiting = releases.filter(release => @is_waiting(release))
   for release in waiting { @outbox.remove(hidden_name(release), durable: false) }
   @outbox.sync()
-  save_whole(office, releases.filter(release => not @is_waiting(release)), sent_path)
-  save_whole(office, waiting, staged_path)
+  write_by_drafts(office, releases.filter(release => not @is_waiting(release)), sent_path)
+  write_by_drafts(office, waiting, staged_path)
   @outbox = open_outbox(office)
 }
 
