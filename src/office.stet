@@ -87,7 +87,7 @@ pub fn Office.run_round(edit self, seen: Arrivals = Arrivals.new()) -> spool.Lef
 
   claim before requests.remove_cancels(_) { Office.decide returned _ }
 
-  @deliver(is_resumed: true)  // An earlier run may have been cut short.
+  @resume_delivery()
 
   var leftovers = spool.pick_up(@folder, @journal.ledger.last_arrival, seen)
   files = spool.finished_files(@folder, edit leftovers)
@@ -103,7 +103,7 @@ pub fn Office.run_round(edit self, seen: Arrivals = Arrivals.new()) -> spool.Lef
   _ = take lock
   report.log_round(canceled.values(), batch, decisions, @journal.ledger)
 
-  @deliver()
+  @deliver_new_releases()
   intake.clear(@folder, files, @journal.ledger)
   leftovers
 }
@@ -236,7 +236,34 @@ fn Office.commit(edit self, decisions: [Event]) {
   @journal.commit()
 }
 
-fn Office.deliver(edit self, is_resumed: Bool = false) {
+// Finishes the delivery of an earlier run that was cut short, if there is one.
+fn Office.resume_delivery(edit self) {
+  claim if succeeds { @journal.ledger.undelivered.is_empty() }
+  claim if succeeds {
+    (old @journal.ledger.undelivered).is_empty() or Office.deliver returned _
+  }
+
+  claim never uses Journal.add except [Office.deliver]
+
+  if @journal.ledger.undelivered.is_empty() { return }
+  delivery = outbox.begin(@folder, @journal.ledger.undelivered)
+  report.log_resumed(@journal.ledger.undelivered.filter(release => delivery.is_waiting(release)))
+  @deliver(delivery)
+}
+
+fn Office.deliver_new_releases(edit self) {
+  claim if succeeds { @journal.ledger.undelivered.is_empty() }
+  claim if succeeds {
+    (old @journal.ledger.undelivered).is_empty() or Office.deliver returned _
+  }
+
+  claim never uses Journal.add except [Office.deliver]
+
+  if @journal.ledger.undelivered.is_empty() { return }
+  @deliver(outbox.begin(@folder, @journal.ledger.undelivered))
+}
+
+fn Office.deliver(edit self, take delivery: outbox.Delivery) {
   spec waiting = old @journal.ledger.undelivered
 
   // The outbox is given just the waiting releases, and only once the journal has them on disk.
@@ -252,13 +279,7 @@ fn Office.deliver(edit self, is_resumed: Bool = false) {
 
   claim before Journal.add(_, event) { event is not :delivered or outbox.deliver returned :done }
   claim if succeeds {
-    @journal.ledger.undelivered.is_empty() and (waiting.is_empty() or outbox.deliver returned :done)
-  }
-
-  if @journal.ledger.undelivered.is_empty() { return }
-  var delivery = outbox.begin(@folder, @journal.ledger.undelivered)
-  if is_resumed {
-    report.log_resumed(@journal.ledger.undelivered.filter(release => delivery.is_waiting(release)))
+    @journal.ledger.undelivered.is_empty() and outbox.deliver returned :done
   }
 
   // If midnight has passed since these releases, or passes while they're going out, the new day is

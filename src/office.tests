@@ -19,7 +19,7 @@ fn with_two_releases() -> Office {
 test "releases reach the outbox as numbered files" {
   var office = with_two_releases()
   expect io.list_names("office/outbox").is_empty()
-  office.deliver()
+  office.deliver_new_releases()
   expect io.list_names("office/outbox") == ["000000000001.json", "000000000002.json"]
   expect io.read_text("office/outbox/000000000001.json") == "{first_order}\n"
 }
@@ -34,7 +34,7 @@ fn restarted(take office: Office) -> Office {
 fn with_first_taken() -> Office {
   var office = with_two_releases()
   io.save("office/outbox/000000000002.json", "in the way")
-  expect office.deliver() fails io.Error { reason: :exists, .. }
+  expect office.deliver_new_releases() fails io.Error { reason: :exists, .. }
   io.remove("office/outbox/000000000002.json")
   io.rename("office/outbox/000000000001.json", "taken")
   office
@@ -42,7 +42,7 @@ fn with_first_taken() -> Office {
 
 test "a restart delivers what's still waiting, and not what the outbox's reader has taken" {
   var next = restarted(with_first_taken())
-  next.deliver()
+  next.resume_delivery()
   expect io.list_names("office/outbox") == ["000000000002.json"]
 }
 
@@ -54,20 +54,20 @@ test "a file that has gone from staging, and never appeared, is in doubt until i
   office = with_two_releases()
   io.remove("office/staging/000000000001.json")
   var next = restarted(office)
-  expect next.deliver() fails _
+  expect next.resume_delivery() fails _
   expect doubts() == ["000000000001.doubt"] and io.list_names("office/outbox").is_empty()
   io.rename("office/staging/000000000001.doubt", "office/staging/000000000001.json")
-  next.deliver()
+  next.resume_delivery()
   expect io.list_names("office/outbox") == ["000000000001.json", "000000000002.json"]
 }
 
 test "if a hidden file has gone out of turn, the mark doesn't show that it appeared" {
   var office = with_two_releases()
   io.save("office/outbox/000000000001.json", "in the way")
-  expect office.deliver() fails io.Error { reason: :exists, .. }
+  expect office.deliver_new_releases() fails io.Error { reason: :exists, .. }
   for name in ["000000000001.json", ".000000000002.json"] { io.remove("office/outbox/{name}") }
   var next = restarted(office)
-  expect next.deliver() fails _
+  expect next.resume_delivery() fails _
   expect doubts() == ["000000000002.doubt"]
 }
 
@@ -75,26 +75,26 @@ test "with no mark, as an older version leaves it, only a file that can't be fou
   office = with_first_taken()
   io.remove("office/outbox/.000000000002.batch")
   var next = restarted(office)
-  expect next.deliver() fails _
+  expect next.resume_delivery() fails _
   expect doubts() == ["000000000001.doubt"]
   io.rename("taken", "office/outbox/000000000001.json")
-  next.deliver()
+  next.resume_delivery()
   expect io.list_names("office/outbox") == ["000000000001.json", "000000000002.json"]
 }
 
 test "a file that a crash left under both names is delivered once" {
   var office = with_two_releases()
   io.save("office/outbox/.000000000001.json", "{first_order}\n")
-  office.deliver()
+  office.deliver_new_releases()
   expect io.list_names("office/outbox").size == 2 and io.list_names("office/staging").is_empty()
 }
 
 test "some other file in the outbox isn't replaced, and the release isn't lost" {
   var office = with_two_releases()
   io.save("office/outbox/000000000001.json", "another")
-  expect office.deliver() fails io.Error { reason: :exists, .. }
+  expect office.deliver_new_releases() fails io.Error { reason: :exists, .. }
   io.remove("office/outbox/000000000001.json")
-  office.deliver()
+  office.deliver_new_releases()
   expect io.read_text("office/outbox/000000000001.json") == "{first_order}\n"
 }
 
@@ -105,7 +105,7 @@ test "what was staged but never journaled is discarded" {
   expect office.commit([:released(payment_of("a", 60))]) fails _
   expect io.list_names("office/staging").size == 1
   var next = restarted(office)
-  next.deliver()
+  next.resume_delivery()
   expect io.list_names("office/staging").is_empty() and io.list_names("office/outbox").is_empty()
 }
 
