@@ -20,8 +20,7 @@ import ./watcher
 claim never uses outbox.deliver except [Office.deliver]
 claim never uses outbox.finish except [Office.deliver]
 claim never uses intake.clear except [Office.run_round]
-claim never uses requests.remove_cancels except [Office.run_round]
-claim never uses requests.remove_changes except [Office.decide]
+claim never uses requests.clear except [Office.run_round]
 
 // The ledger only changes by an event that's read from the journal, or queued for its next write.
 claim never uses Ledger.apply except [journal.Journal.add, journal.replay]

@@ -2,7 +2,6 @@
 // any two steps, and the next round then finishes the work.
 import error
 import io
-import logging
 import time { Date }
 import zone { Zone }
 import ./arrivals { Arrivals }
@@ -76,7 +75,7 @@ pub fn Office.run_round(edit self, seen: Arrivals = Arrivals.new()) -> spool.Lef
     }
   }
 
-  // Nothing is decided until every waiting cancel is in the ledger, and they wait until it's saved.
+  // Nothing is decided until every waiting cancel is in the ledger.
   claim before Office.decide(current, _) {
     any requests.load_cancels(_) returned cancels {
       every hold in requests.holds_of(cancels) {
@@ -85,21 +84,24 @@ pub fn Office.run_round(edit self, seen: Arrivals = Arrivals.new()) -> spool.Lef
     }
   }
 
-  claim before requests.remove_cancels(_) { Office.decide returned _ }
+  // A request is only cleared away once the round that took it up is in the journal.
+  claim before requests.clear(_, _, _) { Office.decide returned _ }
 
   @resume_delivery()
 
   var leftovers = spool.pick_up(@folder, @journal.ledger.last_arrival, seen)
   files = spool.finished_files(@folder, edit leftovers)
 
-  // Cancels come before the files are read, since each frees an id for a correction.
   lock = requests.lock(@folder)
+
+  // Cancels come before the files are read, since each frees an id for a correction.
   cancels = requests.load_cancels(@folder)
   canceled = requests.unjournaled(cancels, @journal.ledger)
   @journal.add_cancels(canceled)
   batch = intake.read_batch(@folder, files, @journal.ledger)
+  changes = @update_limits()
   decisions = @decide(batch)
-  if cancels is not none { requests.remove_cancels(@folder) }
+  requests.clear(@folder, changes, cancels)
   _ = take lock
   report.log_round(canceled.values(), batch, decisions, @journal.ledger)
 
@@ -108,13 +110,79 @@ pub fn Office.run_round(edit self, seen: Arrivals = Arrivals.new()) -> spool.Lef
   leftovers
 }
 
-// Decides the round under the cap and the reserves as they now stand, and journals that. Returns
+// Brings the day, its cap and its reserves up to date. Returns the operator's changes that it has
+// taken up or let lapse.
+fn Office.update_limits(edit self) -> List<Change> {
+  proved require @journal.ledger.undelivered.is_empty()
+
+  claim @journal.ledger.has_states_of(old @journal.ledger)
+
+  today = @today()
+  if today > @journal.ledger.day {
+    @journal.add(:day_opened(today, late: 0))  // Nothing is undelivered, so nothing is late.
+  } else if today < @journal.ledger.day {
+    report.log_clock_gone_back(@journal.ledger.day)
+  }
+
+  if @journal.ledger.daily_cap != @daily_cap { @journal.add(:daily_cap_set(@daily_cap)) }
+  cap_changes = requests.load_cap_changes(@folder)
+  @take_up(cap_changes, today)
+
+  reserve_changes = requests.load_reserve_changes(@folder)
+  @set_daily_reserves()
+  @take_up(reserve_changes, today)
+  @end_due_reserves()
+  cap_changes + reserve_changes
+}
+
+// A change lapses if its day ended before any round saw it.
+fn Office.take_up(edit self, changes: [Change], today: Date) {
+  claim @journal.ledger.has_states_of(old @journal.ledger)
+
+  for change in changes {
+    invariant @journal.ledger.has_states_of(old @journal.ledger)
+
+    if @zone.to_local(change.made_at).date < today {
+      report.log_lapsed(change.setting)
+      continue
+    }
+
+    match change.setting {
+      :cap(cap) => @journal.add(:cap_changed(cap))
+      :reserve(reserve) => @journal.add(:reserve_changed(reserve))
+    }
+
+    report.log_change(change.setting)
+  }
+}
+
+fn Office.set_daily_reserves(edit self) {
+  claim @journal.ledger.has_states_of(old @journal.ledger)
+
+  for reserve in @journal.ledger.reserves.changes_to(@daily_reserves) {
+    invariant @journal.ledger.has_states_of(old @journal.ledger)
+
+    @journal.add(:daily_reserve_set(reserve))
+  }
+}
+
+fn Office.end_due_reserves(edit self) {
+  claim @journal.ledger.has_states_of(old @journal.ledger)
+
+  now = Clock.now()
+  for (priority, end) in @reserve_ends() {
+    invariant @journal.ledger.has_states_of(old @journal.ledger)
+
+    if end <= now { @journal.add(:reserve_ended(priority)) }
+  }
+}
+
+// Gives the batch's files their states and the holds their turns, and journals the round. Returns
 // its releases and holds. The caller has to hold the requests' lock.
 fn Office.decide(edit self, batch: intake.Batch) -> List<Event> {
   proved require batch.is_new_to(@journal.ledger) and @journal.ledger.undelivered.is_empty()
 
-  claim if succeeds { @journal.is_committed() }
-  claim before requests.remove_changes(_, _) { Office.commit returned _ }
+  claim if succeeds { @journal.is_committed() and Office.commit returned _ }
 
   // What's journaled is the round that round.stet has claims about, on the ledger as it then
   // stands.
@@ -139,87 +207,22 @@ fn Office.decide(edit self, batch: intake.Batch) -> List<Event> {
     every _, payment in @journal.ledger.held { payment.amount() > @journal.ledger.open_to(payment) }
   }
 
-  today = @today()
-  @update_day(today, _ => false)
-  if today < @journal.ledger.day {
-    logging.warn("the clock has gone back, so the later day goes on", [
-      ("day", "{@journal.ledger.day}"),
-    ])
-  }
-
-  if @journal.ledger.daily_cap != @daily_cap { @journal.add(:daily_cap_set(@daily_cap)) }
-  cap_changes = requests.load_cap_changes(@folder)
-  @take_up(cap_changes, today)
-  prove batch.is_new_to(@journal.ledger) and @journal.ledger.undelivered.is_empty()
-  reserve_changes = requests.load_reserve_changes(@folder)
-  @update_reserves(reserve_changes, today)
-
-  prove batch.is_new_to(@journal.ledger) and @journal.ledger.undelivered.is_empty()
   @journal.add_rejections(batch.rejections)
   prove round.are_new(batch.arrivals.values(), @journal.ledger)
   decisions = round.decide(@journal.ledger, batch.arrivals.values())
   spec decided_on = @journal.ledger
   @commit(decisions)
   proof reserve.keeps_the_same(@journal.ledger.reserves, decided_on.reserves, paid_by(decisions))
-  requests.remove_changes(@folder, cap_changes + reserve_changes)
   decisions
-}
-
-// A change lapses if its day ended before any round saw it.
-fn Office.take_up(edit self, changes: [Change], today: Date) {
-  claim @journal.ledger.has_states_of(old @journal.ledger)
-
-  for change in changes {
-    invariant @journal.ledger.has_states_of(old @journal.ledger)
-
-    if @zone.to_local(change.made_at).date < today {
-      report.log_lapsed(change.setting)
-      continue
-    }
-
-    match change.setting {
-      :cap(cap) => @journal.add(:cap_changed(cap))
-      :reserve(reserve) => @journal.add(:reserve_changed(reserve))
-    }
-
-    report.log_change(change.setting)
-  }
-}
-
-fn Office.update_reserves(edit self, changes: [Change], today: Date) {
-  claim @journal.ledger.has_states_of(old @journal.ledger)
-
-  for reserve in @journal.ledger.reserves.changes_to(@daily_reserves) {
-    invariant @journal.ledger.has_states_of(old @journal.ledger)
-
-    @journal.add(:daily_reserve_set(reserve))
-  }
-
-  @take_up(changes, today)
-  now = Clock.now()
-  for (priority, end) in @reserve_ends() {
-    invariant @journal.ledger.has_states_of(old @journal.ledger)
-
-    if end <= now { @journal.add(:reserve_ended(priority)) }
-  }
-}
-
-// A new day is charged for the undelivered releases that are late.
-fn Office.update_day(edit self, today: Date, is_late: fn(Release) -> Bool) {
-  claim @journal.ledger.has_states_of(old @journal.ledger)
-
-  if today > @journal.ledger.day {
-    charge = @journal.ledger.undelivered.filter(is_late).sum(release => release.payment.amount())
-    @journal.add(:day_opened(today, charge))
-  }
 }
 
 // Journals a round's decisions, with the files of its releases ready to be delivered.
 fn Office.commit(edit self, decisions: [Event]) {
   proved require @journal.ledger.accepts_in_turn(decisions)
-  proved require @journal.ledger.undelivered.is_empty()
 
-  // Staging an earlier release again could pay it twice.
+  // Staging an earlier release again could pay it twice, so this is required in two ways. Callers
+  // have to prove the first, and the second guards a build that's made without the proofs.
+  proved require @journal.ledger.undelivered.is_empty()
   require @journal.ledger.undelivered.is_empty()
 
   claim if succeeds {
@@ -286,7 +289,7 @@ fn Office.deliver(edit self, take delivery: outbox.Delivery) {
   // charged before any more of them go.
   var just_gone: Int? = none
   loop {
-    @update_day(@today(), release => delivery.is_waiting(release) or release.number == just_gone)
+    @charge_new_day(release => delivery.is_waiting(release) or release.number == just_gone)
     @journal.commit()
     ledger = @journal.ledger
     match outbox.deliver(@folder, ledger.undelivered, edit delivery, () => @today() <= ledger.day) {
@@ -298,4 +301,15 @@ fn Office.deliver(edit self, take delivery: outbox.Delivery) {
   @journal.add(:delivered)
   @journal.commit()
   outbox.finish(@folder, delivery)
+}
+
+// If a new day has begun, opens it with a charge for the undelivered releases that are late.
+fn Office.charge_new_day(edit self, is_late: fn(Release) -> Bool) {
+  claim @journal.ledger.has_states_of(old @journal.ledger)
+
+  today = @today()
+  if today > @journal.ledger.day {
+    charge = @journal.ledger.undelivered.filter(is_late).sum(release => release.payment.amount())
+    @journal.add(:day_opened(today, charge))
+  }
 }

@@ -1,6 +1,7 @@
 // What operators are told.
 import logging
 import system
+import time { Date }
 import unicode
 import ./intake { Batch }
 import ./ledger { Event, Ledger, Release }
@@ -28,6 +29,10 @@ pub fn log_doubt(payment: Payment, file: Str) {
     ("amount", "{payment.amount()}"),
     ("file", "{file}"),
   ])
+}
+
+pub fn log_clock_gone_back(day: Date) {
+  logging.warn("the clock has gone back, so the later day goes on", [("day", "{day}")])
 }
 
 pub fn log_change(setting: Setting) {

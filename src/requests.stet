@@ -178,8 +178,8 @@ pub fn read_with_ledger(top: Path) -> (Waiting, Ledger) {
   (Waiting { settings, canceled: unjournaled(cancels, current) }, current)
 }
 
-pub fn remove_changes(office: io.Folder, changes: [Change]) {
+// Removes the files of the requests that a round has journaled.
+pub fn clear(office: io.Folder, changes: [Change], cancels: Cancels?) {
   for change in changes { office.remove(change.setting.file_name()) }
+  if cancels is not none { office.remove(cancels_file) }
 }
-
-pub fn remove_cancels(office: io.Folder) { office.remove(cancels_file) }
