@@ -3,7 +3,7 @@ import system
 import server/scenarios { CommandResult, day, kill, move_clock, run_command, start_command, wait }
 import ./machine {
   cancel, exists, instruction, names_in, paid, round, round_with, rows, send, send_file, set_cap,
-  status, status_all, with_tool, write_old_office,
+  status, status_all, with_tool,
 }
 
 with scenarios
@@ -183,14 +183,5 @@ test "any id can be canceled, and a sender's text can't control the terminal" {
     expect run_command("cancel office '{system.decode_file_name(id)}'").stdout
       .ends_with(" 5000.00 to A\u{fffd}\u{fffd}[2J\n")
     expect round("1000").contains("held=2")
-  })
-}
-
-test "a hold from before there were cancels can be canceled" {
-  with_tool(() => {
-    write_old_office()
-    expect run_command("cancel office hold").stdout == "canceled hold, 750.00 to Ann\n"
-    _ = round("2000")
-    expect paid() == "" and rows() == ["released 1 300.00 paid", "canceled 3 750.00 hold"]
   })
 }

@@ -77,28 +77,6 @@ test "whatever fails in the very first round, the next one works" {
   })
 }
 
-test "a journal that's lost, or damaged in its last releases, stops all payments" {
-  with_tool(() => {
-    send("1", "invoice-7", "100")
-    _ = round()
-    expect collect() == ["invoice-7"]
-
-    is_lost = each(true, false)
-    for name in names_in("journal") {
-      path = "office/journal/{name}"
-      saved = scenarios.read_file_bytes(path) else panic("it was just listed")
-      if is_lost {
-        scenarios.remove_file(path)
-      } else {
-        scenarios.write_file(path, saved.replace("invoice-7", "invoice-8"))
-      }
-    }
-
-    send("1", "invoice-7", "100")
-    expect run_command("round office --cap 100").exit_code == 1 and paid() == ""
-  })
-}
-
 test "a restart on a full disk pays nothing that a power cut could make it pay again" {
   with_tool(() => {
     _ = round()

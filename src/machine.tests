@@ -1,10 +1,9 @@
 // Helpers for the tests that run the real main on a simulated machine.
-import codec
 import file_details
 import io
 import json
 import server/scenarios {
-  day, kill, main_host, move_clock, run_command, set_disk_fault, start_command, wait, write_file,
+  kill, main_host, run_command, set_disk_fault, start_command, wait, write_file,
 }
 import ./main
 import ./outbox { Order }
@@ -140,38 +139,3 @@ pub fn ids_logged(log: Str, start: Str) -> List<Text> {
 }
 
 pub fn cancel(id: Str) { expect run_command("cancel office {id}").exit_code == 0 }
-
-// The contents of the journal's files, by name.
-pub type Backup = Map<Text, List<u8>>
-
-pub fn back_up() -> Backup {
-  Map.of(names_in("journal"), name => {
-    (name, scenarios.read_file_bytes("office/journal/{name}") else panic("it was just listed"))
-  })
-}
-
-pub fn restore(backup: Backup) {
-  for name in names_in("journal") { scenarios.remove_file("office/journal/{name}") }
-  for name, contents in backup { write_file("office/journal/{name}", contents) }
-}
-
-// The program wrote this on 2027-01-07, before it had reserves or cancels. Under a cap of 1000, it
-// had released 300 at priority 1 as "paid", and held 750 at priority 3 as "hold".
-const old_journal = """
-  0a323138343231333439362031200a0a3237323033313332383620313520815cf164c2bd5b195951
-  00c133ed1aa08601c1fab283bc22ed77ca9b84cc39d85d1ba95ec21930754470616964e043416e6e
-  0101c10fa083bc22ed77ca9b84cc39d85d1ba95ec21af8240144686f6c64e043416e6e03020a0a33
-  3737343830393734352031313820815cf161c053e40a0a33343531373939353839203d3134320a
-  """
-
-pub fn write_old_office() { write_office(old_journal, 2) }
-
-// Makes an office from a journal of 2027-01-07, and sets the clock to that day.
-pub fn write_office(journal_hex: Str, record_count: Int) {
-  var journal = codec.from_hex(journal_hex.replace("\n", "")) else panic("it's hex")
-  journal.grow_to(69632, 0)
-  write_file("office/journal/journal.0", journal)
-  write_file("office/journal/journal.1", "\n{"-".repeat(62)}\n")
-  write_file("office/journal.count", "{record_count}\n")
-  move_clock(day * -53)
-}

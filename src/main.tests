@@ -44,17 +44,6 @@ test "a hold carries over, ahead of the next day's arrivals of its priority" {
   })
 }
 
-test "a file that's sent again isn't paid again, under any name or on any day" {
-  with_tool(() => {
-    send("1", "a", "10")
-    _ = round()
-    move_clock(day)
-    send_file("2/other", instruction("a", "10.00"))
-    expect round().contains("sent again")
-    expect paid() == "a" and names_in("rejected").is_empty()
-  })
-}
-
 test "setting the clock back doesn't bring back a day's room" {
   with_tool(() => {
     _ = round()

@@ -136,9 +136,15 @@ test "whenever the outbox is taken from a running round, each release appears on
 type Syncs = Int where 0 <= it <= 6
 
 // A round has decided. The outbox may be taken before it's killed, and again afterward.
-data Mishap { at: Syncs, during: Taking?, kill_after: Syncs, cuts_power: Bool, afterward: Taking? }
+data Disturbance {
+  at: Syncs,
+  during: Taking?,
+  kill_after: Syncs,
+  cuts_power: Bool,
+  afterward: Taking?,
+}
 
-type Mishaps = List<Mishap> where 1 <= it.size <= 3
+type Disturbances = List<Disturbance> where 1 <= it.size <= 3
 
 // Does as README.md says for each release that the log has as in doubt.
 fn Reader.settle(edit self, log: Str) {
@@ -150,36 +156,37 @@ fn Reader.settle(edit self, log: Str) {
   }
 }
 
-fn Reader.suffer(edit self, mishap: Mishap) {
+fn Reader.suffer(edit self, disturbance: Disturbance) {
   set_disk_fault(:slow(1s), optional: true)
   process = start_command("round office --cap 100")
   wait(500ms)
   while process.exit_code() is none and not process.stderr().contains("released") { wait(1s) }
-  wait(1s * mishap.at)
-  if mishap.during is some(taking) {
+  wait(1s * disturbance.at)
+  if disturbance.during is some(taking) {
     main_host().pause(400ms)
     set_disk_fault(:ok)
     @take_outbox(taking)
     set_disk_fault(:slow(1s), optional: true)
   }
 
-  wait(1s * mishap.kill_after)
+  wait(1s * disturbance.kill_after)
   exit_code = process.exit_code()
   kill()
   set_disk_fault(:ok)
-  if mishap.cuts_power { power_loss() }
-  if mishap.afterward is some(taking) { @take_outbox(taking) }
+  if disturbance.cuts_power { power_loss() }
+  if disturbance.afterward is some(taking) { @take_outbox(taking) }
   if exit_code == 1 { @settle(process.stderr()) }
 }
 
-fn check_mishaps(mishaps: [Mishap]) {
+fn check_disturbances(disturbances: [Disturbance]) {
   with_tool(() => {
     send_three()
     var reader = Reader {}
-    for mishap in mishaps { reader.suffer(mishap) }
+    for disturbance in disturbances { reader.suffer(disturbance) }
     result = run_command("round office --cap 100")
     if result.exit_code != 0 {
-      expect result.exit_code == 1 and mishaps.any(it => (it.during else it.afterward) is not none)
+      expect result.exit_code == 1
+        and disturbances.any(it => (it.during else it.afterward) is not none)
       reader.settle(result.stderr)
     }
 
@@ -191,23 +198,23 @@ fn check_mishaps(mishaps: [Mishap]) {
 }
 
 test "through any kills and takings, each release appears once, if need be by settling it" (
-  mishaps: Mishaps,
+  disturbances: Disturbances,
 ) {
   set_time_limit(120s)
-  check_mishaps(mishaps)
+  check_disturbances(disturbances)
 }
 
 test "a file that's staged again is whole when it appears, even after a kill and a power cut" {
-  check_mishaps([
-    Mishap { at: 0, during: none, kill_after: 0, cuts_power: false, afterward: none },
-    Mishap {
+  check_disturbances([
+    Disturbance { at: 0, during: none, kill_after: 0, cuts_power: false, afterward: none },
+    Disturbance {
       at: 0,
       during: :remove_and_replace,
       kill_after: 4,
       cuts_power: false,
       afterward: none,
     },
-    Mishap { at: 3, during: none, kill_after: 0, cuts_power: true, afterward: none },
+    Disturbance { at: 3, during: none, kill_after: 0, cuts_power: true, afterward: none },
   ])
 }
 
@@ -216,7 +223,7 @@ test "whatever fails while releases are found to be in doubt, they can be settle
   with_tool(() => {
     send_three()
     var reader = Reader {}
-    reader.suffer(Mishap {
+    reader.suffer(Disturbance {
       at: 3,
       during: none,
       kill_after: 0,
@@ -238,15 +245,15 @@ test "whatever fails while releases are found to be in doubt, they can be settle
 }
 
 test "a release that's settled as never sent appears once, even after a kill and a power cut" {
-  check_mishaps([
-    Mishap {
+  check_disturbances([
+    Disturbance {
       at: 0,
       during: none,
       kill_after: 1,
       cuts_power: false,
       afterward: :remove_and_replace,
     },
-    Mishap { at: 0, during: none, kill_after: 0, cuts_power: false, afterward: none },
-    Mishap { at: 2, during: none, kill_after: 1, cuts_power: true, afterward: none },
+    Disturbance { at: 0, during: none, kill_after: 0, cuts_power: false, afterward: none },
+    Disturbance { at: 2, during: none, kill_after: 1, cuts_power: true, afterward: none },
   ])
 }

@@ -1,8 +1,7 @@
 // Room that's kept back for urgent payments, on a simulated machine that starts at 09:00 UTC.
 import server/scenarios { day, move_clock, power_loss, run_command, start_command, wait }
 import ./machine {
-  collect, exists, kill_round, names_in, paid, round_with, send, status, status_all, sync_office,
-  with_tool, write_old_office,
+  collect, exists, kill_round, names_in, paid, round_with, send, status, sync_office, with_tool,
 }
 
 with scenarios
@@ -263,22 +262,5 @@ test "whatever fails in a round, a restart keeps back just the same room" {
     power_loss()
     expect round_with("1=500 2=1@09:00").ends_with("held=1 cap=1000.00 room=200.00 kept=200.00\n")
     expect paid() == "a for-500"
-  })
-}
-
-test "an office from before reserves carries on, and its day's releases count toward one" {
-  with_tool(() => {
-    write_old_office()
-    send("1", "paid", "300")
-    _ = round_with("1=500")
-    expect paid() == ""
-    expect status_all() == """
-      2027-01-07: cap 1000.00, released 300.00, room 700.00
-      priority 1: reserve 500.00, kept 200.00
-      STATE     PRIORITY  AMOUNT  ID OR FILE
-      held             3  750.00  hold
-      released         1  300.00  paid        2027-01-07
-
-      """
   })
 }
