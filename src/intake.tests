@@ -1,6 +1,6 @@
 import file_details
 import system { FakeDisk }
-import ./helpers { payment_of }
+import ./sample_values { payment_of }
 
 with Fs, Disk, FileInfo, FileControl = FakeDisk.new()
 

@@ -1,6 +1,6 @@
 import error
 import system { FakeDisk, FakeLog }
-import ./helpers { march, payment_of }
+import ./sample_values { march, payment_of }
 
 with Fs, Disk, FileInfo, FileControl = FakeDisk.new(), Log = FakeLog.new()
 

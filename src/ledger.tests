@@ -1,4 +1,4 @@
-import ./helpers { march, payment_of }
+import ./sample_values { march, payment_of }
 
 fn after(events: [Event]) -> Ledger {
   var ledger = Ledger.new()

@@ -1,4 +1,4 @@
-import ./helpers { march }
+import ./sample_values { march }
 
 test "a reserve reads back as it's written" (reserve: Reserve) {
   expect Reserve.read("{reserve}") == reserve

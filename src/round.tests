@@ -1,4 +1,4 @@
-import ./helpers { march, payment_of }
+import ./sample_values { march, payment_of }
 
 fn outcome(payments: [Payment], room: Money) -> Text {
   plan(payments, room)

@@ -3,11 +3,11 @@
 import server/scenarios {
   day, move_clock, power_loss, run_command, set_disk_fault, start_command, wait,
 }
-import ./machine {
+import ./office_helpers {
   collect, collect_orders, kill_round, names_in, order_names, round, send, set_cap, status,
   with_tool,
 }
-import ./sweeps { at_each_moment, each_operation, interrupt_round }
+import ./sweep_helpers { at_each_moment, each_operation, interrupt_round }
 
 with scenarios
 

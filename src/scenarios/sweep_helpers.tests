@@ -2,7 +2,7 @@
 // interrupts the round just before that one.
 import sim
 import server/scenarios { kill, start_command }
-import ./machine { round, round_command, with_tool }
+import ./office_helpers { round, round_command, with_tool }
 
 // Every round in a sweep ends before this operation, which `interrupt` checks.
 pub const after_the_end = 400

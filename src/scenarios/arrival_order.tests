@@ -2,8 +2,8 @@
 import io
 import sim
 import server/scenarios { HostProcess, main_host, start_command, wait, write_file }
-import ./machine { chmod, in_office, instruction, on_machine, paid, round, send, with_tool }
-import ./sweeps { each_operation, interrupt_round }
+import ./office_helpers { chmod, in_office, instruction, on_machine, paid, round, send, with_tool }
+import ./sweep_helpers { each_operation, interrupt_round }
 
 with scenarios
 

@@ -1,6 +1,6 @@
 // Files that are sent again, and what makes one differ from the first.
 import server/scenarios { day, move_clock }
-import ./machine {
+import ./office_helpers {
   cancel, instruction, names_in, orders, paid, round, send, send_file, status, with_tool,
 }
 

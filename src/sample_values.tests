@@ -1,4 +1,4 @@
-// What the tests of several modules share.
+// Dates and payments for tests to use as samples.
 import time { Date }
 import ./payment { Amount, Instruction, Name, Payment }
 

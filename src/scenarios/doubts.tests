@@ -1,6 +1,6 @@
 // Releases in doubt, and how an operator settles them.
 import server/scenarios { day, move_clock, run_command }
-import ./machine {
+import ./office_helpers {
   cancel, ids_logged, in_office, kill_round, names_in, orders, paid, round, rows, send, set_cap,
   status, with_tool,
 }

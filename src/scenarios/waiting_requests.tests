@@ -1,6 +1,8 @@
 // The files in which an operator's requests wait, of every kind together.
 import server/scenarios { read_file, run_command, write_file }
-import ./machine { cancel, names_in, paid, round, send, set_cap, set_reserve, status, with_tool }
+import ./office_helpers {
+  cancel, names_in, paid, round, send, set_cap, set_reserve, status, with_tool,
+}
 
 with scenarios
 

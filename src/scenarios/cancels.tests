@@ -1,7 +1,7 @@
 // An operator's cancels.
 import system
 import server/scenarios { CommandResult, day, kill, move_clock, run_command, start_command, wait }
-import ./machine {
+import ./office_helpers {
   cancel, exists, instruction, names_in, paid, round, round_with, rows, send, send_file, set_cap,
   status, status_all, with_tool,
 }

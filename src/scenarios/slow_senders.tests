@@ -1,10 +1,10 @@
 // Senders that are still writing a file when a round gets to it.
 import io
 import server/scenarios { main_host, wait }
-import ./machine {
+import ./office_helpers {
   in_office, instruction, kill_round, names_in, on_machine, paid, round, send, with_tool,
 }
-import ./sweeps { each_operation, interrupt_round }
+import ./sweep_helpers { each_operation, interrupt_round }
 
 with scenarios
 

@@ -3,7 +3,9 @@ import server/scenarios {
   check_all_or_nothing, check_concurrent, day, move_clock, read_file, run_command, start_command,
   wait, write_file,
 }
-import ./machine { names_in, paid, round_with, send, set_cap, set_reserve, status, with_tool }
+import ./office_helpers {
+  names_in, paid, round_with, send, set_cap, set_reserve, status, with_tool,
+}
 
 with scenarios
 

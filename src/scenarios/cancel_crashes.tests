@@ -3,7 +3,7 @@ import server/scenarios {
   check_all_or_nothing, check_concurrent, power_loss, read_file, remove_file, run_command,
   write_file,
 }
-import ./machine {
+import ./office_helpers {
   cancel, collect, collect_orders, kill_round, names_in, paid, round, rows, send, sync_office,
   with_tool,
 }

@@ -1,6 +1,6 @@
-// These tests run the real main on a simulated machine, which starts on 2027-03-01 at 09:00 UTC.
+// The round and status commands, when nothing goes wrong.
 import server/scenarios { day, move_clock, read_file, run_command }
-import ./machine {
+import ./office_helpers {
   instruction, names_in, orders, paid, round, send, send_file, set_cap, status, status_all,
   with_tool,
 }

@@ -1,7 +1,7 @@
 // Kills, power cuts and a failing disk, at each step of a round.
 import io
 import server/scenarios { day, move_clock, power_loss, run_command, set_disk_fault }
-import ./machine {
+import ./office_helpers {
   collect, kill_round, names_in, on_machine, paid, round, send, send_file, sync_office, with_tool,
 }
 

@@ -1,12 +1,12 @@
-// Helpers for the tests that run the real main on a simulated machine.
+// Helpers for the tests in this folder, which run the real main on a simulated machine.
 import file_details
 import io
 import json
 import server/scenarios {
   kill, main_host, run_command, set_disk_fault, start_command, wait, write_file,
 }
-import ./main
-import ./outbox { Order }
+import /src/main
+import /src/outbox { Order }
 
 // The machine starts with no office, on 2027-03-01 at 09:00 UTC.
 pub fn with_tool(settings: [Str] = [], scene: fn()) {

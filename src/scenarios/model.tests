@@ -1,7 +1,7 @@
 // Compares the real main with a slow model, which is written from SPEC.md and NOTES.md alone.
 import server/scenarios { day, move_clock, power_loss, read_file, run_command }
-import ./helpers { march }
-import ./machine {
+import /src/sample_values { march }
+import ./office_helpers {
   collect_orders, files_below, instruction, kill_round, names_in, round, send_file, set_cap,
   set_reserve, status_words, with_tool,
 }

@@ -1,11 +1,11 @@
 // A journal that's lost, damaged or restored from a backup. It's refused, since it could forget a
 // hold or pay twice, unless an operator accepts it by removing journal.count.
 import server/scenarios { power_loss, read_file, remove_file, run_command, write_file }
-import ./machine {
+import ./office_helpers {
   cancel, collect, collect_orders, kill_round, names_in, paid, round, rows, send, set_cap, status,
   with_tool,
 }
-import ./sweeps { each_operation, kill_round_at }
+import ./sweep_helpers { each_operation, kill_round_at }
 
 with scenarios
 

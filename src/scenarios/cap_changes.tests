@@ -1,6 +1,6 @@
 // An operator's changes to the cap.
 import server/scenarios { check_concurrent, day, move_clock, run_command, write_file }
-import ./machine { paid, round, send, set_cap, with_tool }
+import ./office_helpers { paid, round, send, set_cap, with_tool }
 
 with scenarios
 

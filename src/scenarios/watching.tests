@@ -1,7 +1,9 @@
 // The watch command, on a simulated machine that starts at 09:00 UTC.
 import io
 import server/scenarios { HostProcess, move_clock, run_command, start_command, wait }
-import ./machine { chmod, exists, on_machine, paid, round, send, send_file, set_cap, with_tool }
+import ./office_helpers {
+  chmod, exists, on_machine, paid, round, send, send_file, set_cap, with_tool,
+}
 
 with scenarios
 

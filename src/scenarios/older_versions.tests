@@ -1,7 +1,7 @@
 // Offices whose journals were written by older versions of the program.
 import codec
 import server/scenarios { day, move_clock, run_command, write_file }
-import ./machine { paid, round, round_with, rows, send, status_all, with_tool }
+import ./office_helpers { paid, round, round_with, rows, send, status_all, with_tool }
 
 with scenarios
 

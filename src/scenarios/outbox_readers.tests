@@ -2,8 +2,8 @@
 import server/scenarios {
   kill, main_host, power_loss, run_command, set_disk_fault, start_command, wait,
 }
-import ./machine { in_office, names_in, order_names, orders, paid, round, send, with_tool }
-import ./sweeps { each_operation, interrupt_round, kill_round_at }
+import ./office_helpers { in_office, names_in, order_names, orders, paid, round, send, with_tool }
+import ./sweep_helpers { each_operation, interrupt_round, kill_round_at }
 
 with scenarios
 

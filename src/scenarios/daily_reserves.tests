@@ -1,6 +1,6 @@
 // Room that's kept back for urgent payments, on a simulated machine that starts at 09:00 UTC.
 import server/scenarios { day, move_clock, power_loss, run_command, start_command, wait }
-import ./machine {
+import ./office_helpers {
   collect, exists, kill_round, names_in, paid, round_with, send, status, sync_office, with_tool,
 }
 

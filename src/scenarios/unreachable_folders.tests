@@ -1,7 +1,7 @@
 // Senders' folders that go out of reach while a round is picking up their files.
 import server/scenarios { kill, start_command, wait }
-import ./machine { chmod, names_in, paid, round, send, status, with_tool }
-import ./sweeps { at_each_moment, interrupt, kill_round_at }
+import ./office_helpers { chmod, names_in, paid, round, send, status, with_tool }
+import ./sweep_helpers { at_each_moment, interrupt, kill_round_at }
 
 with scenarios
 

@@ -1,7 +1,7 @@
 // What the log says of a round that was killed.
 import server/scenarios
-import ./machine { cancel, collect_orders, ids_logged, paid, round, send, status, with_tool }
-import ./sweeps { after_the_end, at_each_moment, each_operation, kill_round_at }
+import ./office_helpers { cancel, collect_orders, ids_logged, paid, round, send, status, with_tool }
+import ./sweep_helpers { after_the_end, at_each_moment, each_operation, kill_round_at }
 
 with scenarios
 
