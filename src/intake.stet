@@ -52,7 +52,7 @@ pub type Batch {
   pub readonly arrivals: Map<Text, Payment> = Map(),
   // This is keyed by the file's name.
   pub readonly rejections: Map<Text, Rejection> = Map(),
-  // The ids of files that say just what an earlier one did. Such a file is that same payment.
+  // The id of each file that was sent again, and asks for the same as a known payment.
   pub readonly repeats: List<Text> = [],
 }
   claim every id, payment in @arrivals { payment.instruction.id == id }
@@ -84,6 +84,43 @@ spec fn Batch.knows(self, instruction: Instruction, ledger: Ledger) -> Bool {
     or (ledger.is_new(id) and asks_the_same(@arrivals.get(id)?.instruction, instruction))
 }
 
+// This very file became a payment that's held, released or canceled.
+spec fn was_journaled(file: File, instruction: Instruction, ledger: Ledger) -> Bool {
+  id = instruction.id
+  held = ledger.held.get(id)
+  released = ledger.released.get(id)?.payment
+  canceled = ledger.canceled.get(instruction)
+  (held?.instruction == instruction and held?.arrival == file.arrival)
+    or (released?.instruction == instruction and released?.arrival == file.arrival)
+    or canceled?.arrival == file.arrival
+}
+
+// What a file with a valid instruction turns out to be.
+type Verdict =
+  | leftover   // It's a journaled payment's own file, which a crash left in intake/.
+  | misplaced  // It wasn't in a priority's folder.
+  | repeat     // It asks for the same as a known payment, even a canceled one.
+  | clash      // A different payment has its id.
+  | new(priority: Int)
+
+// A file that's sent again has a later arrival number than its payment.
+fn File.is_source_of(self, known: read Payment?, instruction: Instruction) -> Bool {
+  known is some(payment) and payment.arrival == @arrival and payment.instruction == instruction
+}
+
+fn Batch.judge(self, ledger: Ledger, file: File, instruction: Instruction) -> Verdict {
+  canceled = ledger.find_canceled(instruction)
+  owner = ledger.find(instruction.id)
+  if file.is_source_of(canceled, instruction) or file.is_source_of(owner, instruction) {
+    return :leftover
+  }
+
+  priority = file.priority else return :misplaced
+  if canceled is not none { return :repeat }
+  earlier = owner else @arrivals.get(instruction.id) else return :new(priority)
+  if instruction.repeats(earlier.instruction) { :repeat } else { :clash }
+}
+
 fn Batch.reject(edit self, file: File, reason: Str) {
   @rejections[file.name] = Rejection { file_name: file.name, arrival: file.arrival, reason }
 }
@@ -93,8 +130,10 @@ fn Batch.add(edit self, ledger: Ledger, file: File, instruction: Instruction) {
   spec is_free =
     ledger.is_new(id) and not was_canceled(instruction, ledger) and not (old @arrivals).has(id)
 
-  // The file is a new payment, a repeat or a rejection, and only one of those.
-  claim if file.priority is some(priority) and is_free {
+  // Unless it's a leftover, the file is a new payment, a repeat or a rejection, and only one.
+  claim if was_journaled(file, instruction, ledger) {
+    identical(self, old self)
+  } else if file.priority is some(priority) and is_free {
     @arrivals.get(id) == Payment { instruction, priority, arrival: file.arrival }
       and identical(self, Batch { ..old self, arrivals: @arrivals })
   } else if file.priority is not none and (old self).knows(instruction, ledger) {
@@ -106,15 +145,14 @@ fn Batch.add(edit self, ledger: Ledger, file: File, instruction: Instruction) {
   // An id stays with its first file.
   claim every earlier, payment in old @arrivals { @arrivals.get(earlier) == payment }
 
-  priority = file.priority else return @reject(file, "it isn't in a priority's folder")
-
-  // The ledger tells spellings apart, since an older journal may have paid one as a correction.
-  spellings = instruction.spellings()
-  if spellings.any(each => ledger.canceled.has(each)) { return @repeats.push(instruction.id) }
-  match ledger.find(instruction.id) else @arrivals.get(instruction.id)?.instruction {
-    none => @arrivals[instruction.id] = Payment { instruction, priority, arrival: file.arrival }
-    some(earlier) if spellings.has(earlier) => @repeats.push(instruction.id)
-    some(_) => @reject(file, "another payment has its id")
+  match @judge(ledger, file, instruction) {
+    :leftover => {}
+    :misplaced => @reject(file, "it isn't in a priority's folder")
+    :repeat => @repeats.push(instruction.id)
+    :clash => @reject(file, "another payment has its id")
+    :new(priority) => {
+      @arrivals[instruction.id] = Payment { instruction, priority, arrival: file.arrival }
+    }
   }
 }
 
@@ -127,17 +165,9 @@ spec fn Batch.covers(self, file: File, ledger: Ledger) -> Bool {
     }
 }
 
+// This is a function so that `covers` can name its calls, and tie each file to what it said.
 fn read_file(office: io.Folder, file: File) -> Contents {
   read_instruction(office, "intake/{file.name}")
-}
-
-// Whether a payment came from this very file, which a crash left in intake/. One that's sent again
-// has a later number.
-fn is_journaled(file: File, instruction: Instruction, ledger: Ledger) -> Bool {
-  id = instruction.id
-  known =
-    ledger.canceled.get(instruction) else ledger.held.get(id) else ledger.released.get(id)?.payment
-  known is some(payment) and payment.instruction == instruction and payment.arrival == file.arrival
 }
 
 pub fn read_batch(office: io.Folder, files: [File], ledger: Ledger) -> Batch {
@@ -159,9 +189,7 @@ pub fn read_batch(office: io.Folder, files: [File], ledger: Ledger) -> Batch {
 
     if ledger.rejected.has(file.name) { continue }  // A crash came before it was cleared away.
     match read_file(office, file) {
-      :valid(instruction) => if not is_journaled(file, instruction, ledger) {
-        batch.add(ledger, file, instruction)
-      }
+      :valid(instruction) => batch.add(ledger, file, instruction)
       :malformed(reason) => batch.reject(file, reason)
     }
   }

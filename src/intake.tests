@@ -46,6 +46,24 @@ test "a canceled id is free for a correction, and the canceled instruction is st
   expect batch.repeats == ["a", "a"] and batch.rejections.is_empty()
 }
 
+test "a payment's own file is no repeat, even if an older version has both of its spellings" {
+  first = payment_of("a", 10, arrival: 1)
+  second = Payment {
+    ..first,
+    instruction: Instruction { ..first.instruction, reference: "" },
+    arrival: 2,
+  }
+
+  var ledger = Ledger.new()
+  expect ledger.apply(:held(first)) and ledger.apply(:canceled(first))
+  expect ledger.apply(:held(second))
+  if each(true, false) { expect ledger.apply(:canceled(second)) }
+
+  respelled = ten.replace("}", `,"reference":""}`)
+  office = office_with([("1-1-w", ten), ("2-1-x", respelled), ("3-1-y", ten), ("4-1-z", respelled)])
+  expect read_batch(office, list(office), ledger) == Batch { repeats: ["a", "a"] }
+}
+
 test "what can't be a payment is rejected, and a link isn't followed" {
   padding = " ".repeat(max_file_bytes - ten.size)
   office =

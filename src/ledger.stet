@@ -114,11 +114,18 @@ pub proof fn undelivered_are_distinct_releases(ledger: Ledger) {
   }
 }
 
-// Returns the instruction that has this id, whether it's held or released.
-pub fn Ledger.find(self, id: Str) -> read Instruction? {
+// Returns the payment that has this id, whether it's held or released.
+pub fn Ledger.find(self, id: Str) -> read Payment? {
   claim (result is none) == @is_new(id)
 
-  @held.get(id)?.instruction else @released.get(id)?.payment.instruction
+  @held.get(id) else @released.get(id)?.payment
+}
+
+// Returns a canceled payment that this instruction repeats, and prefers one that's spelled as it
+// is. The ledger keeps the spellings apart, since an older journal may have taken one as a
+// correction of the other.
+pub fn Ledger.find_canceled(self, instruction: Instruction) -> read Payment? {
+  @canceled.get(instruction) else @canceled.get(try instruction.respelled())
 }
 
 pub spec fn Ledger.is_new(self, id: Str) -> Bool { not @held.has(id) and not @released.has(id) }

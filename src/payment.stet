@@ -6,16 +6,24 @@ pub type Money = Decimal(2)
 pub type Amount = Money where it > 0, "must be more than 0"
 pub type Name = Text where not it.is_blank(), "can't be blank"
 
-// What an upstream system asks for. The id is what tells one payment from another.
+// What an upstream system asks for. An id belongs to one payment at a time, and only a cancel frees
+// it, for a corrected instruction.
 pub data Instruction { id: Name, payee: Name, amount: Amount, reference: Text? = none }
 
 pub Instruction is Json
 pub Instruction is Bytes
 
-// The ways to write this same instruction. An empty reference is the same as none.
-pub fn Instruction.spellings(self) -> List<Instruction> {
-  if @reference is some(text) and not text.is_empty() { return [self] }
-  [Instruction { ..self, reference: none }, Instruction { ..self, reference: "" }]
+// An empty reference asks for the same as none, so such an instruction can be written in two ways.
+// Returns the other way, if there is one.
+pub fn Instruction.respelled(self) -> Instruction? {
+  match @reference {
+    none => Instruction { ..self, reference: "" }
+    some(text) => if text.is_empty() { Instruction { ..self, reference: none } } else { none }
+  }
+}
+
+pub fn Instruction.repeats(self, earlier: Instruction) -> Bool {
+  self == earlier or @respelled() == earlier
 }
 
 // A lower priority goes first, and so does a lower arrival number.
