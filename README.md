@@ -1,28 +1,90 @@
 # payout
 
-Releases payments from a spool tree by priority, under a daily cap. A payment that doesn't fit is
-held until it does, and those behind it still go. It runs on Linux.
+A payments office can send out only so much money in a day. `payout` is a Linux program that decides
+which payments go. Other systems drop payment instructions as files into a *spool*, which has a
+folder for each priority. In each *round*, the program releases them to an *outbox* by priority, and
+then by arrival, while the day's *cap* has room for them. A payment that doesn't fit is *held* until
+it does, even on a later day, and those behind it still go. The program records all of this in a
+*journal*, so that a crash neither pays anyone twice nor loses a hold.
+
+## A first round
+Build the program, and send three payments to an *office*, which is the folder that it works in.
 
     stet build -o payout
 
-    mkdir -p office/spool/1 office/spool/2
+    mkdir -p office/spool/1 office/spool/2 office/spool/3
     echo '{"id":"rent","payee":"Ann","amount":700}' > office/spool/1/rent.json
     echo '{"id":"van","payee":"Bo","amount":400,"reference":"May"}' > office/spool/2/van.json
-    echo '{"id":"ink","payee":"Cy","amount":19.99}' > office/spool/2/ink.json
+    echo '{"id":"ink","payee":"Cy","amount":19.99}' > office/spool/3/ink.json
 
-    ./payout round office --cap 1000    # releases rent and ink, and holds van
-    ./payout status office              # shows the room and the holds, or with --all everything
-    ./payout cap office 1200            # changes the cap for the rest of today
-    ./payout watch office --cap 1000    # releases van, and keeps running until Ctrl-C
+Run a round under a cap of 1000. It logs what it does to standard error, with today's date.
 
-`watch` runs a round when it starts, 5 seconds after a file arrives (`--gather`), when the cap or a
-reserve is changed, at a reserve's time, and at local midnight. Each round is logged to standard
-error. If the disk fails, it exits with 1, so run it under a supervisor. The next start carries on
-from where it stopped, and logs each release that it has yet to deliver as `released by an earlier
-round`. The log may then have a payment more than once, though it's only paid once.
+    $ ./payout round office --cap 1000
+    journal: journal wasn't in office/journal, so a new empty one was created there
+    info: released id="rent" amount=700.00 priority=1
+    info: held id="van" amount=400.00 priority=2
+    info: released id="ink" amount=19.99 priority=3
+    info: round day="2027-01-07" released=2 held=1 cap=1000.00 room=280.01
 
-## Reserves
-A reserve keeps room back for one priority, so that less urgent payments can't use it all first.
+The outbox now has a numbered file for each release, and `status` shows the hold.
+
+    $ ls office/outbox
+    000000000001.json  000000000002.json
+    $ cat office/outbox/*
+    {"release":1,"day":"2027-01-07","priority":1,"id":"rent","payee":"Ann","amount":700.00}
+    {"release":2,"day":"2027-01-07","priority":3,"id":"ink","payee":"Cy","amount":19.99}
+    $ ./payout status office
+    2027-01-07: cap 1000.00, released 719.99, room 280.01
+    STATE  PRIORITY  AMOUNT  ID OR FILE
+    held          2  400.00  van
+
+The hold would go tomorrow. To send it today, raise today's cap and run another round.
+
+    $ ./payout cap office 1200
+    the cap is 1200.00 for the rest of the day
+    $ ./payout round office --cap 1000
+    info: the cap is changed for the rest of the day cap=1200.00
+    info: released id="van" amount=400.00 priority=2
+    info: round day="2027-01-07" released=1 held=0 cap=1200.00 room=80.01
+
+## Daily use
+Leave `watch` running, and it runs the rounds for you until it's stopped by Ctrl-C or SIGTERM.
+
+    ./payout watch office --cap 1000
+
+It runs a round when it starts, 5 seconds after a file arrives (`--gather`), when the cap or a
+reserve is changed, at a reserve's time, and at local midnight. If the disk fails, it exits with 1,
+so run it under a supervisor. Only one `watch` or `round` can run in an office at a time.
+
+The other commands work whether or not `watch` is running. `status` shows the room and the holds as
+of the last round, less any that have been canceled since. `status --all` also lists what's been
+released, canceled and rejected. `cap` raises or lowers the cap for the rest of the day.
+
+### Sending payments
+An instruction is a JSON file with an `id`, a `payee`, a positive `amount` in whole cents, and
+optionally a `reference`. The `id` tells payments apart, and the file's name doesn't. Never use an
+id for another payment, except to correct a canceled one.
+
+Put the file anywhere below spool/N/, where N is its priority, and a lower number goes first. A name
+that begins with a dot is ignored, so write under one and then rename. It's safe to send a file
+again, since a repeat is only logged and removed. A malformed file is moved to rejected/, and the
+log and `status --all` say what's wrong with it.
+
+### Reading the outbox
+The outbox's *reader* is whatever passes the releases on to the bank. It has to ignore names that
+begin with a dot. To pay a file just once, it should move the file out and sync the outbox before it
+pays. It may take the whole folder, and a round makes a new one if it's missing, but there are
+limits to that unless no round is running:
+- **A folder that's moved may go on filling,** since a delivery ends where it began. Keep taking
+  files out of it, and remove it only by `rmdir`, which fails until it's finished. `rm -r` can
+  delete a payment that has only just appeared, and the program can't know that it went unread.
+- **Taking the folder from a round that then crashes, or has crashed, stops the office** until the
+  releases in doubt are settled.
+- **Never remove or rename just some of the dot names.** After a crash, a file that's gone while the
+  `.batch` mark is still there is taken to have appeared.
+
+### Keeping room for urgent payments
+A *reserve* keeps room back for one priority, so that less urgent payments can't use it all first.
 
     ./payout watch office --cap 1000 --reserve 1=800@16:00 --reserve 2=100    # for every day
     ./payout reserve office 1=400    # replaces priority 1's amount and time for the rest of today
@@ -33,67 +95,43 @@ nothing from then until the day ends. The room that's *open* to a payment is the
 that's kept for more urgent priorities, and the payment goes exactly if it fits that. `status` shows
 what each reserve keeps, and which holds are `behind a reserve`.
 
-Once an office has had a reserve, a version of payout from before reserves refuses its journal.
+### Canceling a hold
+If `van` were still held, this would print `canceled van, 400.00 to Bo`.
 
-## Canceling a hold
+    ./payout cancel office van
 
-    ./payout cancel office van    # prints: canceled van, 400.00 to Bo
-
-This cancels the hold that has exactly that id, at once and for good, whether or not `watch` is
-running. If nothing is held under that id, it exits with 1. `status --all` lists what's been
-canceled. It has to read the journal, so run it as the office's own user.
+It cancels the hold that has exactly that id, at once and for good. If nothing is held under that
+id, it exits with 1. It has to read the journal, so run it as the office's own user.
 
 The sender may then send a corrected instruction under the same id, which is a new arrival. **It has
-to differ** in its payee, amount or reference. An unchanged one is a repeat, from any folder, and
-stays canceled. An empty reference is the same as none. An older version told those apart, so if
-`status --all` has a hold that it took for a correction in that way, cancel that too.
-
-If cancels.json is damaged, nothing is released. Stop `watch`, remove the file, cancel again each
-hold that was canceled since the last round, and only then start it.
-
-**Restart `watch` after upgrading, and before the first cancel.** A version of payout from before
-cancels ignores cancels.json, and would pay its holds. Once a round has journaled a cancel, such a
-version refuses the journal.
-
-## What the cap doesn't cover
-A release is made once it's journaled. If a crash or a slow round keeps it from the outbox until
-after midnight, it takes up the new day's room too, but there are two limits to that.
-- **Late releases all go, even past the new day's cap or its reserves.** If a round releases 3,000
-  and is killed, a restart the next day sends all of it under a cap of 100, even after `cap 0`.
-- **One file can go uncharged.** If midnight comes just as a file appears in the outbox, and the
-  program crashes before it has journaled the charge, that file takes none of the new day's room.
+to differ** in its payee, amount or reference, and an empty reference is the same as none. An
+unchanged one is a repeat, from any folder, and stays canceled.
 
 ## The office's folder
-All of it has to be on one local file system.
+The whole office has to be on one local file system.
 
-| Folder | What's there |
+| Name | What's there |
 |-|-|
-| spool/N/ | New instructions of priority N, at any depth. A lower number goes first. |
+| spool/N/ | New instructions of priority N, at any depth. |
 | outbox/ | A JSON file for each release, numbered in order, with its instruction, priority and day. |
-| rejected/ | The malformed files. The log and `status --all` say what's wrong with each. |
+| rejected/ | The malformed files. |
 | journal/ | Every release, hold, cancel, cap and reserve. No other file has the holds, so keep it. |
 | journal.count | How many records the journal has, which shows if it has lost any. |
 | cap.json, reserve-N.json | An operator's changes that are waiting for the next round. |
 | cancels.json | The cancels since the last round. They're in force already, so keep it. |
 | intake/, staging/ | A round's work in progress. Leave them alone, even after a crash, except as below. |
 
-**Senders** give each payment an `id` that's never used for another, except to correct a canceled
-one. It also has a `payee`, a positive `amount` in whole cents, and optionally a `reference`. It's
-safe to send a file again. A name that begins with a dot is ignored, so write under one and then
-rename.
+## Recovery
+After a crash, start the program again. It carries on from where it stopped, and logs each release
+that it has yet to deliver as `released by an earlier round`. The log may then have a payment more
+than once, though it's only paid once. The cases below are the ones that need an operator.
 
-**The outbox's reader** has to ignore names that begin with a dot. To pay a file just once, it
-should move the file out and sync the outbox before it pays. It may take the whole folder, and a
-round makes a new one if it's missing, but there are limits to that unless no round is running:
-- **A folder that's moved may go on filling,** since a delivery ends where it began. Keep taking
-  files out of it, and remove it only by `rmdir`, which fails until it's finished. `rm -r` can
-  delete a payment that has only just appeared, and the program can't know that it went unread.
-- **Taking the folder from a round that then crashes, or has crashed, stops the office** until the
-  releases in doubt are settled.
-- **Never remove or rename just some of the dot names.** After a crash, a file that's gone while the
-  `.batch` mark is still there is taken to have appeared.
+### A damaged request
+Nothing is released while the file of a waiting request is damaged. For cap.json or a
+reserve-N.json, give that `cap` or `reserve` command again. For cancels.json, stop `watch`, remove
+the file, cancel again each hold that was canceled since the last round, and only then start it.
 
-## Releases in doubt
+### Releases in doubt
 If the program can't tell whether a release appeared, `round` and `watch` release nothing and exit
 with 1. At every start they log a line for each such release:
 
@@ -110,10 +148,7 @@ In a folder that was moved, one that never appeared is still there under a dot n
 a dot name, or put the folder back. Once a later round has succeeded, delete any dot names that a
 crash left in a moved folder.
 
-An older version leaves no mark. So if it was killed while delivering, each of that round's files
-that the reader has taken since is in doubt. To avoid that, let it finish a round before upgrading.
-
-## Restoring the journal
+### Restoring the journal
 A journal that's behind its count, as a restored backup may be, is refused. It would pay again what
 it doesn't know was paid. Removing journal.count accepts it as it is. Nothing can tell if the whole
 office is restored. Either way, do all of this before the next `round` or `watch`:
@@ -132,14 +167,42 @@ office is restored. Either way, do all of this before the next `round` or `watch
 If the backup doesn't have a release that a killed round had yet to deliver, its file is discarded,
 and the payment gets a new turn. A backup that was made during a delivery may leave some in doubt.
 
-## What's proved
-The proofs cover the program's decisions, and the order of its steps within one run. They stop at
-the calls that read, write, move and lock files, and don't cover a crash. So it's only tested that
-nobody is paid twice, and that no hold or cancel is lost, across crashes and restarts. They say what
-holds of a round that succeeds, and not that it will.
+## Upgrading
+The program has no version number, so each change below is named by the commit that made it. Before
+any upgrade, let the old version finish a round, and afterward restart `watch`.
+- **Reserves (3597ba8).** Once an office has had a reserve, a version from before reserves refuses
+  its journal.
+- **Cancels (1d3c77a).** Restart `watch` before the first cancel. A version from before cancels
+  ignores cancels.json, and would pay its holds. Once a round has journaled a cancel, such a version
+  refuses the journal.
+- **The `.batch` mark (6a8bb5f).** A version from before the mark leaves none. So if it was killed
+  while delivering, each of that round's files that the reader has taken since is in doubt.
+- **Empty references (707bd28).** A version from before this told an empty reference from none, so
+  it may have taken a canceled payment's repeat for a correction. Such a hold stays held, and is
+  paid once it fits. Look for one in `status --all`, and cancel it too.
 
-Of the *ledger*, which is the program's record of the payments, the cap and the reserves. It changes
-by *events*, such as a release or a new day, and those are what the journal keeps.
+## What the cap doesn't cover
+A release is made once it's journaled. If a crash or a slow round keeps it from the outbox until
+after midnight, it takes up the new day's room too, but there are two limits to that.
+- **Late releases all go, even past the new day's cap or its reserves.** If a round releases 3,000
+  and is killed, a restart the next day sends all of it under a cap of 100, even after `cap 0`.
+- **One file can go uncharged.** If midnight comes just as a file appears in the outbox, and the
+  program crashes before it has journaled the charge, that file takes none of the new day's room.
+
+## What's proved and what's only tested
+A proof holds for every input, while a test tries only some. It's proved that the program's
+decisions keep the rules: no release takes the day past its cap, no id is released twice, payments
+take their turns in order, and one is held only if it doesn't fit. It's only tested that those
+decisions are carried out rightly on the disk. That includes the promise that nobody is paid twice,
+and no hold or cancel is lost, across crashes and restarts. The rest of this section has the detail.
+
+### What's proved
+The proofs cover the program's decisions, and the order of its steps within one run. They stop at
+the calls that read, write, move and lock files, and don't cover a crash. They say what holds of a
+round that succeeds, and not that it will.
+
+The *ledger* is the program's record of the payments, the cap and the reserves. It changes by
+*events*, such as a release or a new day, and those are what the journal keeps. These hold of it:
 - A release never takes its day's total past the cap that's then in force, even counting the late
   releases that were charged to that day.
 - A release leaves room for all that's kept for more urgent priorities. That room can still be lost
@@ -163,7 +226,7 @@ by *events*, such as a release or a new day, and those are what the journal keep
 - Releases are numbered 1, 2, 3 and so on. Each is queued for the outbox once, in that order, and
   stays queued until its delivery is recorded.
 
-Of a round, given the files that it reads, and what they were read to say:
+These hold of a round, given the files that it reads, and what they were read to say:
 - Each of those files is a new payment, says what a known one does, or is rejected. None is passed
   over.
 - None is a new payment if it has a canceled one's id, payee, amount and reference, where an empty
@@ -174,7 +237,7 @@ Of a round, given the files that it reads, and what they were read to say:
   the round is decided, nothing is held that fits the room that's open to it.
 - All that a round decides keeps the ledger's rules above.
 
-Of the steps within one run:
+These hold of the steps within one run:
 - Every event that changes the ledger was read from the journal, or is queued for its next write.
 - A round decides nothing until the ledger has every cancel that it read from cancels.json.
 - A release is put in staging/ before it's journaled. The outbox is given just the queued releases,
@@ -183,12 +246,12 @@ Of the steps within one run:
 - The text that's made for an outbox file reads back as its release's id, payee, amount, reference,
   priority, day and number, and no two releases get the same file name.
 
-## What's checked at run time
+### What's checked at run time
 Each event is checked against the ledger's rules as the journal is replayed, and a journal that
 breaks them is refused. So is one with fewer records than journal.count says.
 
-## What's only tested
-Everything else to do with files and time:
+### What's only tested
+Everything else to do with files and time is only tested:
 - Finding files, telling a valid instruction from a malformed one, and each one's priority and order
   of arrival.
 - Which day it is, which cap and reserves an operator or the command line has set, when a reserve's
@@ -209,3 +272,5 @@ They also damage and restore the journal, open one from before reserves, and hav
 senders write, operators cancel, readers take the outbox and midnight come at each file operation of
 a round. Generated runs mix kills and power cuts with restores, and with readers that take the
 outbox. The scripts in test/ use real files and kills, with several senders or operators at once.
+
+`stet prove --thorough` checks the proofs, and `stet test --thorough --scripts` runs the tests.
