@@ -160,6 +160,7 @@ office is restored. Either way, do all of this before the next `round` or `watch
    cancels.json is refused, note its holds too, and remove it.
 3. **A restore uses release numbers again,** from the last one that the backup has. Tell the reader,
    which has to tell payments apart by `id`, and mustn't skip or overwrite a file for its number.
+   If the outbox still has an earlier file of that number, the round exits with 1.
 4. The payments that arrived since the backup are forgotten. Have the senders send again just those
    that were neither paid nor canceled, since any other would be paid as new. For the same reason,
    remove any file of a paid or canceled one that's in spool/, or that a kill left in intake/.
@@ -173,21 +174,53 @@ any upgrade, let the old version finish a round, and afterward restart `watch`.
 - **Reserves (3597ba8).** Once an office has had a reserve, a version from before reserves refuses
   its journal.
 - **Cancels (1d3c77a).** Restart `watch` before the first cancel. A version from before cancels
-  ignores cancels.json, and would pay its holds. Once a round has journaled a cancel, such a version
-  refuses the journal.
+  ignores cancels.json, and would pay its holds, and nothing checks for that. If it has paid one,
+  the new version says that cancels.json has a payment `which the journal doesn't hold`. Treat that
+  file as damaged. Once a round has journaled a cancel, the old version refuses the journal.
 - **The `.batch` mark (6a8bb5f).** A version from before the mark leaves none. So if it was killed
   while delivering, each of that round's files that the reader has taken since is in doubt.
 - **Empty references (707bd28).** A version from before this told an empty reference from none, so
   it may have taken a canceled payment's repeat for a correction. Such a hold stays held, and is
   paid once it fits. Look for one in `status --all`, and cancel it too.
 
-## What the cap doesn't cover
+## Limits
+
+### What the cap doesn't cover
 A release is made once it's journaled. If a crash or a slow round keeps it from the outbox until
 after midnight, it takes up the new day's room too, but there are two limits to that.
 - **Late releases all go, even past the new day's cap or its reserves.** If a round releases 3,000
   and is killed, a restart the next day sends all of it under a cap of 100, even after `cap 0`.
 - **One file can go uncharged.** If midnight comes just as a file appears in the outbox, and the
   program crashes before it has journaled the charge, that file takes none of the new day's room.
+
+The day comes from the time zone of `watch` or `round`, so always use the same one. One round in a
+zone that's ahead can spend tomorrow's cap today, with no warning, and the office stays on that day.
+
+### Cancels
+- A cancel's only record until the next round is cancels.json, and an idle `watch` may not run one
+  until midnight. If that file is removed, its holds are paid once they fit, with no warning. If
+  it's damaged, neither the log nor the journal says which they were.
+- A correction of just the priority is a repeat. Its file is removed with only a line in the log, so
+  the sender may think that it's queued.
+- An id with an invisible character looks like another in `status`, and only the log shows it. One
+  that has a NUL, or is too long for a command line, can't be canceled, and is paid once it fits.
+
+### Senders
+- A file that its sender never closes waits unseen. It's in neither the log nor `status`, `round`
+  exits with 0, and other payments take its room.
+- If another user's file stalls for a minute while it's being written, it's rejected, even if the
+  sender goes on to finish it.
+- Empty folders in the spool are never removed. Once Linux has no more watches for them, `watch`
+  exits with `too many files are open`.
+
+### Running it
+- `status` can exit with 1 and `try again: busy` while a `watch` or a `round` is starting.
+- A kill can keep a `held`, `canceled` or `rejected` line out of the log. `status --all` has it.
+- Anyone who can read the office's folder can make a round wait, by holding a `flock` on it. A round
+  exits with 1 if it may not read a request, as when another user ran `cap` under umask 077.
+- Ids are remembered for good, so the journal and the program's memory grow with each payment. After
+  a million releases, an idle round took 0.8 s and 290 MB. One round of 2,200 files of 1 MiB took
+  11 GB, and searching folders that were 3,000 deep took 3 minutes.
 
 ## What's proved and what's only tested
 A proof holds for every input, while a test tries only some. It's proved that the program's
@@ -272,5 +305,6 @@ They also damage and restore the journal, open one from before reserves, and hav
 senders write, operators cancel, readers take the outbox and midnight come at each file operation of
 a round. Generated runs mix kills and power cuts with restores, and with readers that take the
 outbox. The scripts in test/ use real files and kills, with several senders or operators at once.
+Nobody has tried a real power cut, a disk that's really full, a second user or a mount in an office.
 
 `stet prove --thorough` checks the proofs, and `stet test --thorough --scripts` runs the tests.
