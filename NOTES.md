@@ -29,8 +29,9 @@ These are the ones that neither SPEC.md nor README.md gives.
   change time, and then by their path. So do those in a new folder that a busy watch hadn't got to,
   but they stay ahead of any folder that was moved in after theirs was made.
 - A file that arrives while a round is searching the spool may wait for the next round.
-- An empty file gets a minute before it's rejected. One that's opened again just as it's picked up
-  waits in intake/ until it's finished, and keeps its place. `watch` looks at it every minute.
+- A file that's open for writing waits, and an empty one gets a minute before it's rejected. One
+  that's opened again just as it's picked up waits in intake/ until it's finished, and keeps its
+  place. `watch` looks at it every minute.
 - A file or a folder that's out of reach is logged and left, and the round goes on. `watch` tries it
   again every minute, and `round` exits with 1. Once it's picked up, it goes by its change time.
 - A file is rejected if it has an unknown or repeated field, is outside a numbered folder, may not
@@ -68,7 +69,8 @@ These are the ones that neither SPEC.md nor README.md gives.
   has to be sent again.
 
 ### Deliveries and damage
-- A file that may have appeared on either side of midnight is charged to both days.
+- A file that may have appeared on either side of midnight is charged to both days, unless the
+  program crashes before it has journaled that.
 - A round's `released=` counts just the releases that it made itself.
 - If the outbox is removed under a running round, the releases that hadn't appeared go to a new one.
 - While any release is in doubt, no file is picked up and nothing is delivered. `status` lists it as

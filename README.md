@@ -225,9 +225,10 @@ zone that's ahead can spend tomorrow's cap today, with no warning, and the offic
 ## What's proved and what's only tested
 A proof holds for every input, while a test tries only some. It's proved that the program's
 decisions keep the rules: no release takes the day past its cap, no id is released twice, payments
-take their turns in order, and one is held only if it doesn't fit. It's only tested that those
-decisions are carried out rightly on the disk. That includes the promise that nobody is paid twice,
-and no hold or cancel is lost, across crashes and restarts. The rest of this section has the detail.
+take their turns by priority and arrival, and one is held only if it doesn't fit. It's only tested
+that the program reads the files and the clock correctly, and carries out its decisions on the disk.
+That includes the promise that nobody is paid twice, and no hold or cancel is lost, across crashes
+and restarts. The rest of this section has the detail.
 
 ### What's proved
 The proofs cover the program's decisions, and the order of its steps within one run. They stop at
