@@ -85,7 +85,10 @@ pub fn Office.run_round(edit self, seen: Arrivals = Arrivals.new()) -> spool.Lef
   }
 
   // A request is only cleared away once the round that took it up is in the journal.
-  claim before requests.clear(_, _, _) { Office.decide returned _ }
+  claim before Office.update_limits(_) { Office.decide never called }
+  claim before requests.clear(_, cleared, _) {
+    Office.decide returned _ and any Office.update_limits(_) returned taken { taken == cleared }
+  }
 
   @resume_delivery()
 
